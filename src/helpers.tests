@@ -1,0 +1,24 @@
+import ./beans { Kind, Row, Score }
+
+// Reads a row such as "aabc", where a is the first kind.
+pub fn row(letters: Str) -> Row { letters.bytes.map(letter => Kind.all[letter - 'a']) }
+
+// Scores as a person would, by taking each pair of beans off the table once it's counted.
+pub fn score_by_hand(guess: [Kind], hidden: [Kind]) -> Score {
+  var guessed_left = Row(), hidden_left = Row(), misplaced = 0
+  for cup, kind in guess {
+    if kind != hidden[cup] {
+      guessed_left.push(kind)
+      hidden_left.push(hidden[cup])
+    }
+  }
+
+  for kind in guessed_left {
+    if hidden_left.find(kind) is some(at) {
+      _ = hidden_left.remove(at)
+      misplaced += 1
+    }
+  }
+
+  Score { placed: guess.size - guessed_left.size, misplaced }
+}
