@@ -1,4 +1,5 @@
 import ./beans { Kind, Row, Score }
+import ./clues { Clue }
 
 // Reads a row such as "aabc", where a is the first kind.
 pub fn row(letters: Str) -> Row { letters.bytes.map(letter => Kind.all[letter - 'a']) }
@@ -21,4 +22,8 @@ pub fn score_by_hand(guess: [Kind], hidden: [Kind]) -> Score {
   }
 
   Score { placed: guess.size - guessed_left.size, misplaced }
+}
+
+pub fn clue(letters: Str, placed: Int, misplaced: Int) -> Clue {
+  Clue { guess: row(letters), marks: Score { placed, misplaced } }
 }

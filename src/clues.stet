@@ -1,0 +1,21 @@
+// Scored guesses, and the rows that they leave possible.
+import ./beans { Kind, Row, Score, is_true_score, score }
+
+pub data Clue { guess: Row, marks: Score }
+
+// A row fits if each guess would get its printed score, were that row the hidden one.
+pub spec fn fits(row: [Kind], clues: [Clue]) -> Bool {
+  every clue in clues { is_true_score(clue.marks, clue.guess, row) }
+}
+
+pub fn Clue.allows(self, row: [Kind]) -> Bool {
+  claim result == is_true_score(@marks, @guess, row)
+
+  score(@guess, row) == @marks
+}
+
+pub fn fitting(rows: [Row], clues: [Clue]) -> List<Row> {
+  claim every row: Row { result.has(row) == (rows.has(row) and fits(row, clues)) }
+
+  rows.filter(row => clues.all(clue => clue.allows(row)))
+}

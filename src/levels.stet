@@ -1,0 +1,54 @@
+// The sizes of card, and the rows that each could hide.
+import ./beans { Kind, Row }
+
+pub table Level | cups: Size | kind_count: Size | clue_count: Size {
+  easy          | 3          | 4                | 3
+  medium        | 4          | 4                | 4
+  hard          | 4          | 6                | 5
+}
+
+pub fn Level.kinds(self) -> List<Kind> { copy Kind.all[..@kind_count] }
+
+pub spec fn Level.allows(self, row: [Kind]) -> Bool { is_made_of(row, @kinds(), @cups) }
+
+pub fn Level.rows(self) -> List<Row> {
+  claim every row: Row { result.has(row) == @allows(row) }
+
+  rows_of(@kinds(), @cups)
+}
+
+spec fn is_made_of(row: [Kind], kinds: [Kind], cups: Int) -> Bool {
+  row.size == cups and every kind in row { kinds.has(kind) }
+}
+
+fn rows_of(kinds: [Kind], cups: Size) -> List<Row> {
+  claim every row: Row { result.has(row) == is_made_of(row, kinds, cups) }
+
+  if cups == 0 { return [Row()] }
+  lengthened(rows_of(kinds, cups - 1), kinds)
+}
+
+// Each of the starts, followed by each of the kinds.
+fn lengthened(starts: [Row], kinds: [Kind]) -> List<Row> {
+  claim every row: Row { result.has(row) == is_joined_from(row, starts, kinds) }
+
+  var rows = List<Row>()
+  for done, start in starts {
+    invariant every row: Row { rows.has(row) == is_joined_from(row, starts[..done], kinds) }
+
+    spec earlier = rows
+    for at, kind in kinds {
+      invariant every row: Row {
+        rows.has(row) == (earlier.has(row) or is_joined_from(row, [start], kinds[..at]))
+      }
+
+      rows.push(start + [kind])
+    }
+  }
+
+  rows
+}
+
+spec fn is_joined_from(row: [Kind], starts: [Row], kinds: [Kind]) -> Bool {
+  row.last() is some(last) and kinds.has(last) and starts.has(row[..row.size - 1])
+}
