@@ -1,5 +1,6 @@
 import ./beans { Kind, Row, Score }
 import ./clues { Clue }
+import ./levels { Level }
 
 // Reads a row such as "aabc", where a is the first kind.
 pub fn row(letters: Str) -> Row { letters.bytes.map(letter => Kind.all[letter - 'a']) }
@@ -26,4 +27,14 @@ pub fn score_by_hand(guess: [Kind], hidden: [Kind]) -> Score {
 
 pub fn clue(letters: Str, placed: Int, misplaced: Int) -> Clue {
   Clue { guess: row(letters), marks: Score { placed, misplaced } }
+}
+
+// Tries every row of the level, by counting in base `kind_count`.
+pub fn solve_by_hand(level: Level, given: [Clue]) -> List<Row> {
+  base = Int(level.kind_count)
+  rows = List.filled_by(base.pow(level.cups), code => {
+    List.filled_by(level.cups, cup => Kind.all[code / base.pow(level.cups - 1 - cup) % base])
+  })
+
+  rows.filter(tried => given.all(each => score_by_hand(each.guess, tried) == each.marks))
 }

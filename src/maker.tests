@@ -1,0 +1,48 @@
+import ./helpers { row, solve_by_hand }
+
+fn check_rules(puzzle: Puzzle) {
+  (level, given) = (puzzle.level, puzzle.clues)
+  expect given.size == level.clue_count
+  expect solve_by_hand(level, given) == [puzzle.hidden]
+  expect pencil_route(level, given) is not none
+
+  rows = solve_by_hand(level, [])
+  for at, clue in given {
+    expect clue.guess != puzzle.hidden and rows.has(clue.guess)
+    expect solve_by_hand(level, given[..at] + given[at + 1..]).size > 1
+
+    before = solve_by_hand(level, given[..at]).size
+    after = solve_by_hand(level, given[..at + 1]).size
+    expect 2 * after <= before <= 10 * after
+    expect 10 * solve_by_hand(level, [clue]).size >= rows.size
+    expect clue.guess.sorted_by(kind => Int(kind)) != puzzle.hidden.sorted_by(kind => Int(kind))
+  }
+}
+
+test "a card keeps every rule" {
+  level = each(Level.all)
+  card = make(level, each(1, 2, 3, 4, 5, 99_999, Int.max_value()))
+  expect card.puzzle.level == level
+  check_rules(card.puzzle)
+}
+
+// Any row is one of these with its cups and kinds swapped about, so the search can always end.
+test "clues are found for every way that kinds can repeat" {
+  level = each(Level.all)
+  letters = if level.cups == 3 { each("aab", "abc") } else { each("aaab", "aabb", "aabc", "abcd") }
+  var rng = random.new(1)
+  puzzle = puzzle_for(level, row(letters), edit rng)
+  expect puzzle.hidden == row(letters)
+  check_rules(puzzle)
+}
+
+test "a number always gives the same card, and the next gives another" {
+  expect make(:medium, 7) == make(:medium, 7)
+  expect make(:medium, 7).puzzle != make(:medium, 8).puzzle
+}
+
+test "any row may be hidden, unless it's all of one kind" {
+  hidden = Set.of(List.filled_by(600, at => make(:easy, at + 1).puzzle.hidden))
+  expect hidden.size == 60
+  expect ["aaa", "bbb", "ccc", "ddd"].all(letters => not hidden.has(row(letters)))
+}
