@@ -1,10 +1,10 @@
 // The sizes of card, and the rows that each could hide.
 import ./beans { Kind, Row }
 
-pub table Level | cups: Size | kind_count: Size | clue_count: Size {
-  easy          | 3          | 4                | 3
-  medium        | 4          | 4                | 4
-  hard          | 4          | 6                | 5
+pub table Level | title: Str | cups: Size | kind_count: Size | clue_count: Size {
+  easy          | "Easy"     | 3          | 4                | 3
+  medium        | "Medium"   | 4          | 4                | 4
+  hard          | "Hard"     | 4          | 6                | 5
 }
 
 pub fn Level.kinds(self) -> List<Kind> { copy Kind.all[..@kind_count] }

@@ -14,6 +14,8 @@ pub type Number = Int where it >= 1, "must be 1 or more"
 
 pub data Card { number: Number, puzzle: Puzzle }
 
+pub fn Card.title(self) -> Text { "{@puzzle.level.title} card {@number}" }
+
 // A level and a number always give the same card, so its key can be made later.
 pub fn make(level: Level, number: Number) -> Card {
   var rng = random.stream(number, Int(level))

@@ -1,0 +1,76 @@
+// The pupil's card.
+import markup
+import ./clues { Clue }
+import ./drawing { Paper, group, label }
+import ./levels { Level }
+import ./maker { Card }
+
+const margin = 24
+const center = Paper.a6.width / 2
+const inner_width = Paper.a6.width - 2 * margin
+const first_bean_column = 56
+const bean_pitch = 48
+const placed_column = 264
+const misplaced_column = 334
+const table_height = 230
+
+pub fn draw(card: Card) -> Text {
+  drawing.document(:a6, card.title(), face(card.title(), card.puzzle.level, card.puzzle.clues))
+}
+
+// This isn't given the hidden row, so it can't show it.
+fn face(title: Str, level: Level, given: [Clue]) -> List<Html> {
+  [
+    label(center, 46, 25, "Beans Under the Cups", :middle, bold: true),
+    label(center, 64, 12, "{title} · You'll need every clue!", :middle),
+    label(
+      center,
+      86,
+      12,
+      "One bean hides under each cup. Kinds may repeat, or be missing.",
+      :middle,
+    ),
+    label(center, 102, 12, "These guesses are wrong. No bean counts twice in a score.", :middle),
+    group(margin, 150, clue_table(level, given)),
+    label(
+      center,
+      398,
+      13,
+      "Cross out beans until each cup has just one left.",
+      :middle,
+      bold: true,
+    ),
+    drawing.cups(center, 410, level, (_, _) => :possible),
+    drawing.legend(center, 546, level),
+  ]
+}
+
+fn clue_table(level: Level, given: [Clue]) -> List<Html> {
+  var parts = List<Html>()
+  for cup in 0..level.cups {
+    parts.push(label(first_bean_column + cup * bean_pitch, -8, 11, "Cup {cup + 1}", :middle))
+  }
+
+  for (column, place) in [(placed_column, "right place"), (misplaced_column, "wrong place")] {
+    parts.push(label(column, -21, 11, "Right bean,", :middle))
+    parts.push(label(column, -8, 11, place, :middle, bold: true))
+  }
+
+  for at, clue in given {
+    pitch = table_height / given.size
+    parts.push(group(0, at * pitch, clue_line(at + 1, clue, pitch - 5)))
+  }
+
+  parts
+}
+
+fn clue_line(number: Int, clue: Clue, height: Int) -> List<Html> {
+  middle = height / 2
+  [
+    drawing.panel(inner_width, height),
+    label(10, middle + 5, 13, "{number}."),
+    drawing.bean_row(first_bean_column, middle, bean_pitch, clue.guess),
+    label(placed_column, middle + 8, 23, "{clue.marks.placed}", :middle, bold: true),
+    label(misplaced_column, middle + 8, 23, "{clue.marks.misplaced}", :middle, bold: true),
+  ]
+}

@@ -1,0 +1,111 @@
+// The pieces that cards and keys are drawn from. Every kind of bean has its own pattern as well as
+// its color, so that a card survives a photocopier.
+import markup
+import ./beans { Kind }
+import ./levels { Level }
+
+const shapes: Html = embed "shapes.svg"
+const units_per_mm = 4
+
+pub table Paper | width: Int | height: Int {
+  a4            | 840        | 1188
+  a6            | 420        | 594
+}
+
+pub type Anchor = start | middle | end
+
+// How a bean in a cup is drawn.
+pub type Mark = possible | just_ruled_out | ruled_out_before
+
+pub fn document(paper: Paper, title: Str, parts: List<Html>) -> Text {
+  svg: Html = """
+    <svg xmlns="http://www.w3.org/2000/svg" width="{in_mm(paper.width)}" height="{in_mm(paper.height)}" viewBox="0 0 {paper.width} {paper.height}" font-family="Arial, Helvetica, 'Liberation Sans', sans-serif" fill="#26211c">
+    <title>{title}</title>
+    {shapes}<rect width="{paper.width}" height="{paper.height}" fill="#fff"/>
+    {parts}</svg>
+    """
+  svg.xml() + "\n"
+}
+
+fn in_mm(units: Int) -> Text { "{F64(units) / F64(units_per_mm)}mm" }
+
+pub fn group(x: Int, y: Int, parts: List<Html>) -> Html {
+  "<g transform=\"translate({x} {y})\">\n{parts}</g>\n"
+}
+
+pub fn label(
+  x: Int,
+  y: Int,
+  size: Int,
+  words: Str,
+  anchor: Anchor = :start,
+  bold: Bool = false,
+) -> Html {
+  weight = if bold { "bold" } else { "normal" }
+  """
+    <text x="{x}" y="{y}" font-size="{size}" font-weight="{weight}" text-anchor="{anchor.name}">{words}</text>\n
+    """
+}
+
+pub fn panel(width: Int, height: Int) -> Html {
+  "<rect width=\"{width}\" height=\"{height}\" rx=\"9\" fill=\"none\" stroke=\"#a89c8c\"/>\n"
+}
+
+// Draws one of the shapes in shapes.svg.
+fn shape(name: Literal, x: Int, y: Int, scale: F64) -> Html {
+  "<use href=\"#{name}\" transform=\"translate({x} {y}) scale({scale.to_fixed(2)})\"/>\n"
+}
+
+// A row of beans, of which the first is centered on x and y. They're sized to suit the pitch.
+pub fn bean_row(x: Int, y: Int, pitch: Int, row: [Kind]) -> Html {
+  group(
+    x,
+    y,
+    List.filled_by(row.size, cup => shape(row[cup].name, cup * pitch, 0, F64(pitch) / 46.0)),
+  )
+}
+
+// The level's kinds of bean, with a name below each.
+pub fn legend(x: Int, y: Int, level: Level) -> Html {
+  var parts = List<Html>()
+  for at, kind in level.kinds() {
+    center = centered(at, level.kind_count, 56)
+    parts.push(shape(kind.name, center, 0, 0.6))
+    parts.push(label(center, 22, 11, kind.name, :middle))
+  }
+
+  group(x, y, parts)
+}
+
+// The row of cups, centered on x, each with every kind of bean that it might hide.
+pub fn cups(x: Int, y: Int, level: Level, mark_of: fn(Int, Kind) -> Mark) -> Html {
+  line_count = level.kind_count.ceil_div(2)
+  var drawn = List<Html>()
+  for cup in 0..level.cups {
+    var parts: List<Html> = [
+      shape("cup", 0, 0, 1.0),
+      label(0, 15, 12, "Cup {cup + 1}", :middle, bold: true),
+    ]
+    for at, kind in level.kinds() {
+      bean_y = 65 + centered(at / 2, line_count, 80 / line_count)
+      parts.push(marked_bean(centered(at % 2, 2, 34), bean_y, kind, mark_of(cup, kind)))
+    }
+
+    drawn.push(group(centered(cup, level.cups, 94), 0, parts))
+  }
+
+  group(x, y, drawn)
+}
+
+fn marked_bean(x: Int, y: Int, kind: Kind, mark: Mark) -> Html {
+  scale = 0.72
+  bean = shape(kind.name, x, y, scale)
+  match mark {
+    :possible => bean
+    :just_ruled_out => "<g opacity=\"0.4\">{bean}</g>{shape("cross", x, y, scale)}"
+    :ruled_out_before => "<g opacity=\"0.12\">{bean}{shape("cross", x, y, scale)}</g>"
+  }
+}
+
+// Where one of `count` evenly spaced things goes, if together they're centered on 0.
+fn centered(at: Int, count: Int, pitch: Int) -> Int { (2 * at + 1 - count) * pitch / 2 }
