@@ -9,7 +9,7 @@ pub fn Choices.of(level: Level, rows: [Row]) -> Choices {
   Choices { by_cup: List.filled_by(level.cups, cup => kinds_under(cup, rows)) }
 }
 
-fn kinds_under(cup: Int, rows: [Row]) -> List<Kind> {
+pub fn kinds_under(cup: Int, rows: [Row]) -> List<Kind> {
   claim every kind: Kind {
     result.has(kind) == any row in rows { row.get(cup) == kind }
   }

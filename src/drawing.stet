@@ -3,6 +3,7 @@
 import markup
 import ./beans { Kind }
 import ./levels { Level }
+import ./steps { Verdict }
 
 const shapes: Html = embed "shapes.svg"
 const units_per_mm = 4
@@ -13,9 +14,6 @@ pub table Paper | width: Int | height: Int {
 }
 
 pub type Anchor = start | middle | end
-
-// How a bean in a cup is drawn.
-pub type Mark = possible | just_ruled_out | ruled_out_before
 
 pub fn document(paper: Paper, title: Str, parts: List<Html>) -> Text {
   svg: Html = """
@@ -78,7 +76,7 @@ pub fn legend(x: Int, y: Int, level: Level) -> Html {
 }
 
 // The row of cups, centered on x, each with every kind of bean that it might hide.
-pub fn cups(x: Int, y: Int, level: Level, mark_of: fn(Int, Kind) -> Mark) -> Html {
+pub fn cups(x: Int, y: Int, level: Level, verdict_on: fn(Int, Kind) -> Verdict) -> Html {
   line_count = level.kind_count.ceil_div(2)
   var drawn = List<Html>()
   for cup in 0..level.cups {
@@ -88,7 +86,7 @@ pub fn cups(x: Int, y: Int, level: Level, mark_of: fn(Int, Kind) -> Mark) -> Htm
     ]
     for at, kind in level.kinds() {
       bean_y = 65 + centered(at / 2, line_count, 80 / line_count)
-      parts.push(marked_bean(centered(at % 2, 2, 34), bean_y, kind, mark_of(cup, kind)))
+      parts.push(marked_bean(centered(at % 2, 2, 34), bean_y, kind, verdict_on(cup, kind)))
     }
 
     drawn.push(group(centered(cup, level.cups, 94), 0, parts))
@@ -97,10 +95,10 @@ pub fn cups(x: Int, y: Int, level: Level, mark_of: fn(Int, Kind) -> Mark) -> Htm
   group(x, y, drawn)
 }
 
-fn marked_bean(x: Int, y: Int, kind: Kind, mark: Mark) -> Html {
+fn marked_bean(x: Int, y: Int, kind: Kind, verdict: Verdict) -> Html {
   scale = 0.72
   bean = shape(kind.name, x, y, scale)
-  match mark {
+  match verdict {
     :possible => bean
     :just_ruled_out => "<g opacity=\"0.4\">{bean}</g>{shape("cross", x, y, scale)}"
     :ruled_out_before => "<g opacity=\"0.12\">{bean}{shape("cross", x, y, scale)}</g>"
