@@ -50,7 +50,7 @@ pub fn panel(width: Int, height: Int) -> Html {
 }
 
 // Draws one of the shapes in shapes.svg.
-fn shape(name: Literal, x: Int, y: Int, scale: F64) -> Html {
+pub fn shape(name: Literal, x: Int, y: Int, scale: F64) -> Html {
   "<use href=\"#{name}\" transform=\"translate({x} {y}) scale({scale.to_fixed(2)})\"/>\n"
 }
 
@@ -101,7 +101,7 @@ fn marked_bean(x: Int, y: Int, kind: Kind, verdict: Verdict) -> Html {
   match verdict {
     :possible => bean
     :just_ruled_out => "<g opacity=\"0.4\">{bean}</g>{shape("cross", x, y, scale)}"
-    :ruled_out_before => "<g opacity=\"0.12\">{bean}{shape("cross", x, y, scale)}</g>"
+    :ruled_out_before => "<g opacity=\"0.18\">{bean}{shape("cross", x, y, scale)}</g>"
   }
 }
 

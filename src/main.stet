@@ -1,6 +1,7 @@
 import cli
 import io
 import ./card_picture
+import ./key_picture
 import ./levels { Level }
 import ./maker { Number }
 
@@ -10,6 +11,7 @@ const max_random_number = 99_999
 // Makes logic cards, on which scored guesses reveal a hidden row of beans.
 type Command =
   | card(CardOptions)  // draw a pupil's card, as SVG
+  | key(KeyOptions)    // draw a card's answer, and what each clue rules out
 
 data CardOptions {
   level: Level = :medium,  // how hard the card is
@@ -17,9 +19,19 @@ data CardOptions {
   out: cli.File?,          // save it here, and don't print it
 }
 
+data KeyOptions {
+  level: Level,    // the level that's printed on the card
+  number: Number,  // the number that's printed on the card
+  out: cli.File?,  // save it here, and don't print it
+}
+
 Command is cli.Cli
 
 CardOptions is cli.Cli {
+  level as "-l --level", number as "-n --number", out as "-o --out"
+}
+
+KeyOptions is cli.Cli {
   level as "-l --level", number as "-n --number", out as "-o --out"
 }
 
@@ -32,6 +44,10 @@ fn run(command: Command) {
     :card(options) => {
       card = maker.make(options.level, options.number else random_number())
       deliver(card_picture.draw(card), options.out)
+    }
+    :key(options) => {
+      card = maker.make(options.level, options.number)
+      deliver(key_picture.draw(card), options.out)
     }
   }
 }

@@ -20,6 +20,22 @@ test "a random card shows the number that makes it again" with scenarios {
   })
 }
 
+test "a key is printed, or saved" with scenarios {
+  with_tool(() => {
+    svg = key_picture.draw(maker.make(:easy, 7))
+    expect run_command("key --level easy --number 7") == CommandResult { stdout: svg }
+    expect run_command("key -l easy -n 7 -o key.svg") == CommandResult {}
+    expect read_file("key.svg") == svg
+  })
+}
+
+test "a key needs both the level and the number, so that it isn't another card's" with scenarios {
+  with_tool(() => {
+    expect run_command("key -l easy").exit_code == 2
+    expect run_command("key -n 7").exit_code == 2
+  })
+}
+
 test "a wrong command line is refused" with scenarios {
   arguments =
     each("card -n 0", "card -n x", "card -n 9223372036854775808", "card -l tricky", "soup")

@@ -33,4 +33,5 @@
 <rect x="-44" y="108" width="88" height="7" rx="3.5" fill="#f3d5ae"/>
 </g>
 <path id="cross" d="M-13-12L13 12M13-12L-13 12" stroke="#b3261e" stroke-width="4" stroke-linecap="round"/>
+<path id="strike" d="M-37 4L37-4" stroke="#b3261e" stroke-width="1.8" stroke-linecap="round"/>
 </defs>

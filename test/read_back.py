@@ -95,7 +95,38 @@ def check_card(level, items):
     return clues
 
 
+def check_panel(items, top, clue, before, after):
+    guess, (placed, misplaced) = clue
+    words = [item.words for item in items]
+    assert beans(item for item in items if item.x < 400 and item.y < top + 40) == guess
+    assert f"{placed} in the right place" in words and f"{misplaced} in the wrong place" in words
+    gone = len(before) - len(after)
+    assert f"Rules out {gone:,} of {len(before):,} rows, leaving {len(after)}." in words
+    assert read_cups(items) == [set(column) for column in zip(*after)]
+
+    strip = [item for item in items if item.y > top + 140]
+    listed = next((rows for rows in (before, after) if len(rows) <= 18), [])
+    assert beans(strip) == sum(listed, ())
+    struck = [
+        beans(item for item in strip if item.y == strike.y and abs(item.x - strike.x) < 39)
+        for strike in strip
+        if strike.shape == "strike"
+    ]
+    assert struck == [row for row in listed if row not in after]
+
+
+def check_key(level, items, clues):
+    left = [solve(level, clues[:used]) for used in range(len(clues) + 1)]
+    tops = [item.y - 29 for item in items if re.fullmatch(r"Clue \d", item.words)]
+    assert len(tops) == len(clues)
+    assert [beans(item for item in items if item.y < tops[0] and item.x > 500)] == left[-1]
+    for at, top in enumerate(tops):
+        panel = [item for item in items if top < item.y < top + 198]
+        check_panel(panel, top, clues[at], left[at], left[at + 1])
+
+
 for level in LEVELS:
     for number in [*range(1, 21), 2**63 - 1]:
         print(level, number)
-        check_card(level, read_page(run("card", "-l", level, "-n", number)))
+        clues = check_card(level, read_page(run("card", "-l", level, "-n", number)))
+        check_key(level, read_page(run("key", "-l", level, "-n", number)), clues)
