@@ -5,6 +5,8 @@ import ./drawing { Paper, group, label }
 import ./levels { Level }
 import ./maker { Card }
 
+pub const cards_per_sheet = 4
+
 const margin = 24
 const center = Paper.a6.width / 2
 const inner_width = Paper.a6.width - 2 * margin
@@ -16,6 +18,21 @@ const table_height = 230
 
 pub fn draw(card: Card) -> Text {
   drawing.document(:a6, card.title(), face(card.title(), card.puzzle.level, card.puzzle.clues))
+}
+
+// An A4 sheet of cards, with dashed lines to cut along.
+pub fn draw_sheet(cards: [Card]) -> Text {
+  require cards.size == cards_per_sheet
+
+  var parts = List<Html>()
+  for at, card in cards {
+    drawn = face(card.title(), card.puzzle.level, card.puzzle.clues)
+    parts.push(group(at % 2 * Paper.a6.width, at / 2 * Paper.a6.height, drawn))
+  }
+
+  cuts = "M{Paper.a6.width} 0V{Paper.a4.height}M0 {Paper.a6.height}H{Paper.a4.width}"
+  parts.push("<path d=\"{cuts}\" stroke=\"#a89c8c\" stroke-dasharray=\"8 6\"/>\n")
+  drawing.document(:a4, "Beans Under the Cups", parts)
 }
 
 // This isn't given the hidden row, so it can't show it.

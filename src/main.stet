@@ -1,6 +1,6 @@
 import cli
 import io
-import ./card_picture
+import ./card_picture { cards_per_sheet }
 import ./key_picture
 import ./levels { Level }
 import ./maker { Number }
@@ -10,8 +10,9 @@ const max_random_number = 99_999
 
 // Makes logic cards, on which scored guesses reveal a hidden row of beans.
 type Command =
-  | card(CardOptions)  // draw a pupil's card, as SVG
-  | key(KeyOptions)    // draw a card's answer, and what each clue rules out
+  | card(CardOptions)                    // draw a pupil's card, as SVG
+  | key(KeyOptions)                      // draw a card's answer, and what each clue rules out
+  | pack(folder: cli.File, PackOptions)  // save A4 sheets of four cards, and each card's key
 
 data CardOptions {
   level: Level = :medium,  // how hard the card is
@@ -25,6 +26,14 @@ data KeyOptions {
   out: cli.File?,  // save it here, and don't print it
 }
 
+type SheetCount = Int where it >= 1, "must be 1 or more"
+
+data PackOptions {
+  level: Level = :medium,  // how hard the cards are
+  number: Number?,         // the first card's number, or else one at random
+  sheets: SheetCount = 1,  // how many sheets to make
+}
+
 Command is cli.Cli
 
 CardOptions is cli.Cli {
@@ -35,9 +44,39 @@ KeyOptions is cli.Cli {
   level as "-l --level", number as "-n --number", out as "-o --out"
 }
 
+PackOptions is cli.Cli {
+  level as "-l --level", number as "-n --number", sheets as "-s --sheets"
+}
+
+type OutOfNumbers {}
+
 fn random_number() -> Number { 1 + Random.below(max_random_number) }
 
 fn deliver(svg: Str, out: cli.File?) { io.save_or_print(out?.path(), add => add(svg)) }
+
+fn save_pack(folder: Path, options: PackOptions) {
+  first = options.number else random_number()
+  count = options.sheets.checked_mul(cards_per_sheet) else fail OutOfNumbers {}
+  last = first.checked_add(count - 1) else fail OutOfNumbers {}
+
+  io.make_folders(folder)
+  for sheet in 0..options.sheets {
+    save_sheet(folder, options.level, first + sheet * cards_per_sheet)
+  }
+
+  Console.print("Saved {options.level.name} cards {first} to {last}, and their keys.")
+}
+
+// The keys are saved first, so that a run that's cut short leaves no card without one.
+fn save_sheet(folder: Path, level: Level, first: Number) {
+  cards = List.filled_by(cards_per_sheet, at => maker.make(level, first + at))
+  for card in cards {
+    io.save("{folder}/{level.name}-key-{card.number}.svg", key_picture.draw(card))
+  }
+
+  last = first + (cards_per_sheet - 1)
+  io.save("{folder}/{level.name}-cards-{first}-{last}.svg", card_picture.draw_sheet(cards))
+}
 
 fn run(command: Command) {
   match command {
@@ -49,11 +88,18 @@ fn run(command: Command) {
       card = maker.make(options.level, options.number)
       deliver(key_picture.draw(card), options.out)
     }
+    :pack(folder, options) => save_pack(folder.path(), options)
   }
 }
 
 fn main() -> u8 {
   command = cli.read<Command>("beans") catch e { return cli.report(e) }
-  run(command) catch e { return io.report(1, "beans: {e}") }
+  run(command) catch e {
+    return match e {
+      io.Error(problem) => io.report(1, "beans: {problem}")
+      OutOfNumbers(_) => io.report(2, "beans: the last card's number would be too large")
+    }
+  }
+
   0
 }

@@ -1,5 +1,5 @@
 // These tests run the real main on a simulated machine.
-import server/scenarios { CommandResult, read_file, run_command }
+import server/scenarios { CommandResult, read_file, run_command, write_file }
 
 fn with_tool(scene: fn()) { scenarios.run(main, autostart: false, scene) }
 
@@ -33,6 +33,43 @@ test "a key needs both the level and the number, so that it isn't another card's
   with_tool(() => {
     expect run_command("key -l easy").exit_code == 2
     expect run_command("key -n 7").exit_code == 2
+  })
+}
+
+test "a pack has its sheets, and a key for each card" with scenarios {
+  with_tool(() => {
+    expect run_command("pack class -l easy -n 3 --sheets 2")
+      == CommandResult { stdout: "Saved easy cards 3 to 10, and their keys.\n" }
+
+    cards = List.filled_by(8, at => maker.make(:easy, 3 + at))
+    expect read_file("class/easy-cards-3-6.svg") == card_picture.draw_sheet(cards[..4])
+    expect read_file("class/easy-cards-7-10.svg") == card_picture.draw_sheet(cards[4..])
+    for card in cards {
+      expect read_file("class/easy-key-{card.number}.svg") == key_picture.draw(card)
+    }
+  })
+}
+
+test "a pack may end at the largest number, but not pass it" with scenarios {
+  with_tool(() => {
+    refused = CommandResult {
+      exit_code: 2,
+      stderr: "beans: the last card's number would be too large\n",
+    }
+
+    expect run_command("pack class -l easy -n {Int.max_value() - 3}").exit_code == 0
+    expect run_command("pack class -n {Int.max_value() - 2}") == refused
+    expect run_command("pack class --sheets {Int.max_value()}") == refused
+    expect run_command("pack class --sheets 0").exit_code == 2
+  })
+}
+
+test "a pack that can't be saved says so" with scenarios {
+  with_tool(() => {
+    write_file("class", "a register")
+    failed = run_command("pack class")
+    expect failed.exit_code == 1 and failed.stdout == "" and failed.stderr.contains("class")
+    expect read_file("class") == "a register"
   })
 }
 

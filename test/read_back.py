@@ -6,6 +6,7 @@ import re
 import subprocess
 import xml.etree.ElementTree as ElementTree
 from collections import namedtuple
+from pathlib import Path
 
 SVG = "{http://www.w3.org/2000/svg}"
 KINDS = ["plain", "black", "striped", "spotted", "half", "starred"]
@@ -130,3 +131,11 @@ for level in LEVELS:
         print(level, number)
         clues = check_card(level, read_page(run("card", "-l", level, "-n", number)))
         check_key(level, read_page(run("key", "-l", level, "-n", number)), clues)
+
+run("pack", "class", "-l", "hard", "-n", 101)
+sheet = read_page(Path("class/hard-cards-101-104.svg").read_bytes())
+for at, number in enumerate(range(101, 105)):
+    quarter = [item for item in sheet if (item.y // 594, item.x // 420) == divmod(at, 2)]
+    assert any(item.words.startswith(f"Hard card {number} ") for item in quarter)
+    key = read_page(Path(f"class/hard-key-{number}.svg").read_bytes())
+    check_key("hard", key, check_card("hard", quarter))
