@@ -15,14 +15,20 @@ pub table Paper | width: Int | height: Int {
 
 pub type Anchor = start | middle | end
 
+// The page rule stops a browser from adding margins, which would print a sheet on two pages.
 pub fn document(paper: Paper, title: Str, parts: List<Html>) -> Text {
-  svg: Html = """
-    <svg xmlns="http://www.w3.org/2000/svg" width="{in_mm(paper.width)}" height="{in_mm(paper.height)}" viewBox="0 0 {paper.width} {paper.height}" font-family="Arial, Helvetica, 'Liberation Sans', sans-serif" fill="#26211c">
+  body: Html = """
     <title>{title}</title>
     {shapes}<rect width="{paper.width}" height="{paper.height}" fill="#fff"/>
-    {parts}</svg>
+    {parts}
     """
-  svg.xml() + "\n"
+
+  // Html allows no style inside an svg, so the wrapper, which holds only constants, is plain text.
+  """
+    <svg xmlns="http://www.w3.org/2000/svg" width="{in_mm(paper.width)}" height="{in_mm(paper.height)}" viewBox="0 0 {paper.width} {paper.height}" font-family="Arial, Helvetica, 'Liberation Sans', sans-serif" fill="#26211c">
+    <style>@page \{ size: A4; margin: 0 }</style>
+    {body.xml()}</svg>\n
+    """
 }
 
 fn in_mm(units: Int) -> Text { "{F64(units) / F64(units_per_mm)}mm" }
