@@ -1,4 +1,4 @@
-import ./helpers { row, solve_by_hand }
+import ./helpers { clue, row, solve_by_hand }
 
 fn check_rules(puzzle: Puzzle) {
   (level, given) = (puzzle.level, puzzle.clues)
@@ -7,15 +7,15 @@ fn check_rules(puzzle: Puzzle) {
   expect pencil_route(level, given) is not none
 
   rows = solve_by_hand(level, [])
-  for at, clue in given {
-    expect clue.guess != puzzle.hidden and rows.has(clue.guess)
+  for at, shown in given {
+    expect shown.guess != puzzle.hidden and rows.has(shown.guess)
     expect solve_by_hand(level, given[..at] + given[at + 1..]).size > 1
 
     before = solve_by_hand(level, given[..at]).size
     after = solve_by_hand(level, given[..at + 1]).size
     expect 2 * after <= before <= 10 * after
-    expect 10 * solve_by_hand(level, [clue]).size >= rows.size
-    expect clue.guess.sorted_by(kind => Int(kind)) != puzzle.hidden.sorted_by(kind => Int(kind))
+    expect 10 * solve_by_hand(level, [shown]).size >= rows.size
+    expect shown.guess.sorted_by(kind => Int(kind)) != puzzle.hidden.sorted_by(kind => Int(kind))
   }
 }
 
@@ -45,4 +45,13 @@ test "any row may be hidden, unless it's all of one kind" {
   hidden = Set.of(List.filled_by(600, at => make(:easy, at + 1).puzzle.hidden))
   expect hidden.size == 60
   expect ["aaa", "bbb", "ccc", "ddd"].all(letters => not hidden.has(row(letters)))
+}
+
+// If this fails, a card that a teacher has already printed would get the wrong key.
+test "numbered cards stay as they were first printed" {
+  expect make(:easy, 7).puzzle.clues == [clue("dad", 0, 1), clue("acc", 0, 1), clue("ccc", 1, 0)]
+  expect make(:medium, 1).puzzle.clues
+    == [clue("caac", 1, 0), clue("addb", 1, 1), clue("abcb", 1, 2), clue("dbad", 0, 2)]
+  expect make(:hard, 7).puzzle.clues.map(shown => shown.guess)
+    == [row("dfbc"), row("cece"), row("ebac"), row("fcdd"), row("cedf")]
 }
