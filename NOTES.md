@@ -12,3 +12,12 @@
 5. No clue gives away too much, alone or after the clues above it.
 6. After each clue, the key rules out all that the clues so far rule out, and nothing else.
 7. Nothing on the pupil's card shows the answer.
+
+## Other rules
+- A level and a number always give the same card, so that a key can be made long after printing.
+- The hidden row is never all of one kind. Such rows still count as possible answers to rule out.
+- The key lists whole rows when there are 18 or fewer, and otherwise shows their share as a bar.
+- Cards in a pack are made independently, so two may hide the same row.
+- A pack's files are named like `easy-cards-1-4.svg` and `easy-key-1.svg`, and its folder is made if it's missing.
+- Saving replaces a file of the same name.
+- The exit code is 2 for a wrong command line, and 1 if a picture can't be saved.
