@@ -34,6 +34,7 @@ fn lengthened(starts: [Row], kinds: [Kind]) -> List<Row> {
 
   var rows = List<Row>()
   for done, start in starts {
+    // The rows so far are just those that begin with a start that is done.
     invariant every row: Row { rows.has(row) == is_joined_from(row, starts[..done], kinds) }
 
     spec earlier = rows
