@@ -48,10 +48,16 @@ test "any row may be hidden, unless it's all of one kind" {
 }
 
 // If this fails, a card that a teacher has already printed would get the wrong key.
+// test/printed_cards.py pins many more.
 test "numbered cards stay as they were first printed" {
   expect make(:easy, 7).puzzle.clues == [clue("dad", 0, 1), clue("acc", 0, 1), clue("ccc", 1, 0)]
   expect make(:medium, 1).puzzle.clues
     == [clue("caac", 1, 0), clue("addb", 1, 1), clue("abcb", 1, 2), clue("dbad", 0, 2)]
-  expect make(:hard, 7).puzzle.clues.map(shown => shown.guess)
-    == [row("dfbc"), row("cece"), row("ebac"), row("fcdd"), row("cedf")]
+  expect make(:hard, 7).puzzle.clues == [
+    clue("dfbc", 0, 1),
+    clue("cece", 0, 1),
+    clue("ebac", 1, 1),
+    clue("fcdd", 0, 1),
+    clue("cedf", 1, 1),
+  ]
 }

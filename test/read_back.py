@@ -1,72 +1,11 @@
 #!/usr/bin/env python3
-"""Reads the built program's pictures by where things are on the page, and solves them afresh."""
+"""Reads the built program's cards and keys, and solves them afresh."""
 import itertools
-import os
 import re
-import subprocess
-import xml.etree.ElementTree as ElementTree
-from collections import namedtuple
-from pathlib import Path
 
-SVG = "{http://www.w3.org/2000/svg}"
-KINDS = ["plain", "black", "striped", "spotted", "half", "starred"]
+from pages import KINDS, beans, read_answer, read_clues, read_cups, read_pack, read_page, run
+
 LEVELS = {"easy": (3, 4, 3), "medium": (4, 4, 4), "hard": (4, 6, 5)}  # cups, kinds, clues
-
-Item = namedtuple("Item", "y x shape words")
-
-
-def run(*arguments):
-    return subprocess.check_output([os.environ["PROGRAM"], *map(str, arguments)])
-
-
-def walk(element, x=0, y=0):
-    if moved := re.match(r"translate\((\S+) (\S+)\)", element.get("transform", "")):
-        x, y = x + int(moved[1]), y + int(moved[2])
-    if element.tag == SVG + "use":
-        yield Item(y, x, element.get("href")[1:], "")
-    elif element.tag == SVG + "text":
-        yield Item(y + int(element.get("y")), x + int(element.get("x")), "", element.text)
-    elif element.tag != SVG + "defs":
-        for child in element:
-            yield from walk(child, x, y)
-
-
-def read_page(svg):
-    """Returns every shape and label, from the top down and from left to right."""
-    root = ElementTree.fromstring(svg)
-    _, _, width, height = map(int, root.get("viewBox").split())
-    defined = {element.get("id") for element in root.iter()}
-    items = sorted(walk(root))
-    for item in items:
-        assert 0 < item.x < width and 0 < item.y < height, item
-        assert item.words or item.shape in defined, item
-    return items
-
-
-def beans(items):
-    return tuple(item.shape for item in items if item.shape in KINDS)
-
-
-def read_cups(items):
-    """Returns the kinds in each cup that aren't crossed out."""
-    crossed = {(item.x, item.y) for item in items if item.shape == "cross"}
-    kept = [item for item in items if (item.x, item.y) not in crossed]
-    return [
-        set(beans(item for item in kept if abs(item.x - cup.x) < 40 and 0 < item.y - cup.y < 108))
-        for cup in items
-        if cup.shape == "cup"
-    ]
-
-
-def read_clues(items):
-    columns = {item.words: item.x for item in items}
-    clues = []
-    for number in (item for item in items if re.fullmatch(r"\d\.", item.words)):
-        line = [item for item in items if abs(item.y - number.y) < 15]
-        digits = {item.x: int(item.words) for item in line if item.words.isdigit()}
-        marks = digits[columns["right place"]], digits[columns["wrong place"]]
-        clues.append((beans(line), marks))
-    return clues
 
 
 def score(guess, hidden):
@@ -120,7 +59,7 @@ def check_key(level, items, clues):
     left = [solve(level, clues[:used]) for used in range(len(clues) + 1)]
     tops = [item.y - 29 for item in items if re.fullmatch(r"Clue \d", item.words)]
     assert len(tops) == len(clues)
-    assert [beans(item for item in items if item.y < tops[0] and item.x > 500)] == left[-1]
+    assert [read_answer(items)] == left[-1]
     for at, top in enumerate(tops):
         panel = [item for item in items if top < item.y < top + 198]
         check_panel(panel, top, clues[at], left[at], left[at + 1])
@@ -132,10 +71,6 @@ for level in LEVELS:
         clues = check_card(level, read_page(run("card", "-l", level, "-n", number)))
         check_key(level, read_page(run("key", "-l", level, "-n", number)), clues)
 
-run("pack", "class", "-l", "hard", "-n", 101)
-sheet = read_page(Path("class/hard-cards-101-104.svg").read_bytes())
-for at, number in enumerate(range(101, 105)):
-    quarter = [item for item in sheet if (item.y // 594, item.x // 420) == divmod(at, 2)]
-    assert any(item.words.startswith(f"Hard card {number} ") for item in quarter)
-    key = read_page(Path(f"class/hard-key-{number}.svg").read_bytes())
-    check_key("hard", key, check_card("hard", quarter))
+for number, card, key in read_pack("hard", 101, 4):
+    assert any(item.words.startswith(f"Hard card {number} ") for item in card)
+    check_key("hard", key, check_card("hard", card))

@@ -1,0 +1,80 @@
+"""Runs the built program, and reads its pictures by where things are on the page."""
+import os
+import re
+import subprocess
+import xml.etree.ElementTree as ElementTree
+from collections import namedtuple
+from pathlib import Path
+
+SVG = "{http://www.w3.org/2000/svg}"
+KINDS = ["plain", "black", "striped", "spotted", "half", "starred"]
+
+Item = namedtuple("Item", "y x shape words")
+
+
+def run(*arguments):
+    return subprocess.check_output([os.environ["PROGRAM"], *map(str, arguments)])
+
+
+def walk(element, x=0, y=0):
+    if moved := re.match(r"translate\((\S+) (\S+)\)", element.get("transform", "")):
+        x, y = x + int(moved[1]), y + int(moved[2])
+    if element.tag == SVG + "use":
+        yield Item(y, x, element.get("href")[1:], "")
+    elif element.tag == SVG + "text":
+        yield Item(y + int(element.get("y")), x + int(element.get("x")), "", element.text)
+    elif element.tag != SVG + "defs":
+        for child in element:
+            yield from walk(child, x, y)
+
+
+def read_page(svg):
+    """Returns every shape and label, from the top down and from left to right."""
+    root = ElementTree.fromstring(svg)
+    _, _, width, height = map(int, root.get("viewBox").split())
+    defined = {element.get("id") for element in root.iter()}
+    items = sorted(walk(root))
+    for item in items:
+        assert 0 < item.x < width and 0 < item.y < height, item
+        assert item.words or item.shape in defined, item
+    return items
+
+
+def beans(items):
+    return tuple(item.shape for item in items if item.shape in KINDS)
+
+
+def read_cups(items):
+    """Returns the kinds in each cup that aren't crossed out."""
+    crossed = {(item.x, item.y) for item in items if item.shape == "cross"}
+    kept = [item for item in items if (item.x, item.y) not in crossed]
+    return [
+        set(beans(item for item in kept if abs(item.x - cup.x) < 40 and 0 < item.y - cup.y < 108))
+        for cup in items
+        if cup.shape == "cup"
+    ]
+
+
+def read_clues(items):
+    columns = {item.words: item.x for item in items}
+    clues = []
+    for number in (item for item in items if re.fullmatch(r"\d\.", item.words)):
+        line = [item for item in items if abs(item.y - number.y) < 15]
+        digits = {item.x: int(item.words) for item in line if item.words.isdigit()}
+        marks = digits[columns["right place"]], digits[columns["wrong place"]]
+        clues.append((beans(line), marks))
+    return clues
+
+
+def read_answer(key):
+    return beans(item for item in key if item.y < 124 and item.x > 500)
+
+
+def read_pack(level, first, count):
+    """Makes a pack, and yields each card's number, its quarter of a sheet, and its key."""
+    run("pack", "class", "-l", level, "-n", first, "-s", count // 4)
+    for start in range(first, first + count, 4):
+        sheet = read_page(Path(f"class/{level}-cards-{start}-{start + 3}.svg").read_bytes())
+        for at, number in enumerate(range(start, start + 4)):
+            quarter = [item for item in sheet if (item.y // 594, item.x // 420) == divmod(at, 2)]
+            yield number, quarter, read_page(Path(f"class/{level}-key-{number}.svg").read_bytes())
