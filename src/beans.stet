@@ -4,6 +4,9 @@ pub type Kind = plain | black | striped | spotted | half | starred
 
 pub type Row = List<Kind>
 
+// Only then is the size of a list the number of rows in it.
+pub spec fn has_no_repeats(rows: [Row]) -> Bool { rows.all_distinct(row => row) }
+
 pub data Score { placed: Int, misplaced: Int }
 
 // The number of cups where both rows have the same kind.

@@ -1,5 +1,5 @@
 // Scored guesses, and the rows that they leave possible.
-import ./beans { Kind, Row, Score, is_true_score, score }
+import ./beans { Kind, Row, Score, has_no_repeats, is_true_score, score }
 
 pub data Clue { guess: Row, marks: Score }
 
@@ -16,6 +16,7 @@ pub fn Clue.allows(self, row: [Kind]) -> Bool {
 
 pub fn fitting(rows: [Row], clues: [Clue]) -> List<Row> {
   claim every row: Row { result.has(row) == (rows.has(row) and fits(row, clues)) }
+  claim if has_no_repeats(rows) { has_no_repeats(result) }
 
   rows.filter(row => clues.all(clue => clue.allows(row)))
 }

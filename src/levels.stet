@@ -1,5 +1,5 @@
 // The sizes of card, and the rows that each could hide.
-import ./beans { Kind, Row }
+import ./beans { Kind, Row, has_no_repeats }
 
 pub table Level | title: Str | cups: Size | kind_count: Size | clue_count: Size {
   easy          | "Easy"     | 3          | 4                | 3
@@ -13,6 +13,7 @@ pub spec fn Level.allows(self, row: [Kind]) -> Bool { is_made_of(row, @kinds(), 
 
 pub fn Level.rows(self) -> List<Row> {
   claim every row: Row { result.has(row) == @allows(row) }
+  claim has_no_repeats(result)
 
   rows_of(@kinds(), @cups)
 }
@@ -22,7 +23,9 @@ spec fn is_made_of(row: [Kind], kinds: [Kind], cups: Int) -> Bool {
 }
 
 fn rows_of(kinds: [Kind], cups: Size) -> List<Row> {
+  proved require kinds.all_distinct(kind => kind)
   claim every row: Row { result.has(row) == is_made_of(row, kinds, cups) }
+  claim has_no_repeats(result)
 
   if cups == 0 { return [Row()] }
   lengthened(rows_of(kinds, cups - 1), kinds)
@@ -30,19 +33,24 @@ fn rows_of(kinds: [Kind], cups: Size) -> List<Row> {
 
 // Each of the starts, followed by each of the kinds.
 fn lengthened(starts: [Row], kinds: [Kind]) -> List<Row> {
+  proved require has_no_repeats(starts) and kinds.all_distinct(kind => kind)
   claim every row: Row { result.has(row) == is_joined_from(row, starts, kinds) }
+  claim has_no_repeats(result)
 
   var rows = List<Row>()
   for done, start in starts {
     // The rows so far are just those that begin with a start that is done.
     invariant every row: Row { rows.has(row) == is_joined_from(row, starts[..done], kinds) }
+    invariant has_no_repeats(rows)
 
     spec earlier = rows
     for at, kind in kinds {
+      invariant has_no_repeats(rows)
       invariant every row: Row {
         rows.has(row) == (earlier.has(row) or is_joined_from(row, [start], kinds[..at]))
       }
 
+      prove not rows.has(start + [kind])
       rows.push(start + [kind])
     }
   }

@@ -1,5 +1,5 @@
 // What each clue rules out, once the clues above it have been used.
-import ./beans { Kind, Row }
+import ./beans { Kind, Row, has_no_repeats }
 import ./choices { kinds_under }
 import ./clues { Clue, fits, fitting }
 import ./puzzles { Puzzle }
@@ -19,6 +19,10 @@ pub fn Step.of(puzzle: Puzzle, at: Size) -> Step {
   claim every row: Row {
     result.after.has(row) == (puzzle.level.allows(row) and fits(row, puzzle.clues[..at + 1]))
   }
+
+  // The key's counts are these lists' sizes, so no row is counted twice.
+  claim has_no_repeats(result.before) and has_no_repeats(result.after)
+  claim every row in result.after { result.before.has(row) }
 
   // The key never rules out the answer.
   claim result.after.has(puzzle.hidden)
