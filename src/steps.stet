@@ -35,8 +35,17 @@ pub fn Step.of(puzzle: Puzzle, at: Size) -> Step {
   }
 }
 
+spec fn could_be(rows: [Row], cup: Int, kind: Kind) -> Bool {
+  any row in rows { row.get(cup) == kind }
+}
+
+spec fn Step.rules_out(self, cup: Int, kind: Kind) -> Bool {
+  could_be(@before, cup, kind) and not could_be(@after, cup, kind)
+}
+
 pub fn Step.verdict(self, cup: Int, kind: Kind) -> Verdict {
-  claim (result == :possible) == any row in @after { row.get(cup) == kind }
+  claim (result == :possible) == could_be(@after, cup, kind)
+  claim (result == :just_ruled_out) == @rules_out(cup, kind)
 
   if kinds_under(cup, @after).has(kind) { return :possible }
   if kinds_under(cup, @before).has(kind) { :just_ruled_out } else { :ruled_out_before }
@@ -44,6 +53,8 @@ pub fn Step.verdict(self, cup: Int, kind: Kind) -> Verdict {
 
 // Says what this clue shows about a cup, or returns none if that's nothing new.
 pub fn Step.finding(self, cup: Int) -> Text? {
+  claim (result is not none) == any kind in Kind.all { @rules_out(cup, kind) }
+
   gone = Kind.all.filter(kind => @verdict(cup, kind) == :just_ruled_out)
   if gone.is_empty() { return none }
   if kinds_under(cup, @after) is [only] { return "Cup {cup + 1} must be {only.name}." }
