@@ -16,6 +16,7 @@ pub fn Clue.allows(self, row: [Kind]) -> Bool {
 
 pub fn fitting(rows: [Row], clues: [Clue]) -> List<Row> {
   claim every row: Row { result.has(row) == (rows.has(row) and fits(row, clues)) }
+  claim result.size == rows.count(row => fits(row, clues))
   claim if has_no_repeats(rows) { has_no_repeats(result) }
 
   rows.filter(row => clues.all(clue => clue.allows(row)))

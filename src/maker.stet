@@ -4,11 +4,10 @@ import ./beans { Kind, Row, score }
 import ./choices { Choices, pencil_route }
 import ./clues { Clue, fitting }
 import ./levels { Level }
-import ./puzzles { Puzzle }
+import ./puzzles { Puzzle, leaves_enough, max_shrink, scores_every_bean }
 
-// A clue divides the number of possible rows by at least `min_shrink` and at most `max_shrink`.
+// A clue divides the number of possible rows by at least this.
 const min_shrink = 2
-const max_shrink = 10
 
 pub type Number = Int where it >= 1, "must be 1 or more"
 
@@ -44,13 +43,6 @@ fn modest_clues(level: Level, hidden: [Kind]) -> List<Clue> {
     not scores_every_bean(clue) and leaves_enough(rows.size, rows.count(row => clue.allows(row)))
   })
 }
-
-// Such a clue would leave only the order of the beans to find.
-fn scores_every_bean(clue: Clue) -> Bool {
-  clue.marks.placed + clue.marks.misplaced == clue.guess.size
-}
-
-fn leaves_enough(before: Int, after: Int) -> Bool { after * max_shrink >= before }
 
 // Takes the first candidate that makes a good next step, until the level has its clues.
 fn pick_chain(level: Level, candidates: [Clue]) -> List<Clue>? {

@@ -4,7 +4,11 @@ import ./maker
 
 fn sample_step(at: Size) -> Step {
   given: List<Clue> = [clue("abc", 0, 3), clue("bdd", 1, 0)]
-  Step.of(Puzzle.of(:easy, row("bca"), given) else panic("not a puzzle"), at)
+  Step {
+    clue: given[at],
+    before: solve_by_hand(:easy, given[..at]),
+    after: solve_by_hand(:easy, given[..at + 1]),
+  }
 }
 
 test "a step tells what it rules out from what was gone already" {
@@ -31,6 +35,7 @@ test "each step of a real card leaves the right rows, and has a finding" {
   puzzle = maker.make(level, each(1..6)).puzzle
   for at in 0..puzzle.clues.size {
     step = Step.of(puzzle, at)
+    expect step.before == solve_by_hand(level, puzzle.clues[..at])
     expect step.after == solve_by_hand(level, puzzle.clues[..at + 1])
     expect any cup in 0..level.cups { step.finding(cup) is not none }
   }
