@@ -1,7 +1,7 @@
 // The teacher's key: the answer, and then a panel for what each clue rules out.
 import markup
 import ./beans { Row }
-import ./choices { pencil_route }
+import ./choices { answer_stays_open, open_after, pencil_route }
 import ./drawing { Paper, group, label }
 import ./levels { Level }
 import ./maker { Card }
@@ -45,9 +45,17 @@ fn heading(card: Card) -> List<Html> {
   ]
 }
 
-fn hint(puzzle: Puzzle) -> Text {
+fn route_to_answer(puzzle: Puzzle) -> List<Int> {
+  // A pupil who follows the hint is left with the hidden row, and no other.
+  claim open_after(puzzle.level.rows(), puzzle.clues, result) == [puzzle.hidden]
+
   route = pencil_route(puzzle.level, puzzle.clues) else panic("a card needs guesswork")
-  order = route.map(at => "{at + 1}").join(", ")
+  proof answer_stays_open(puzzle.level.rows(), puzzle.clues, route, puzzle.hidden)
+  route
+}
+
+fn hint(puzzle: Puzzle) -> Text {
+  order = route_to_answer(puzzle).map(at => "{at + 1}").join(", ")
   "Hint for a pupil who is stuck: cross out beans with one clue at a time, in the order {order}."
 }
 

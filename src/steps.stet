@@ -1,6 +1,6 @@
 // What each clue rules out, once the clues above it have been used.
 import ./beans { Kind, Row, has_no_repeats }
-import ./choices { kinds_under }
+import ./choices { could_be, kinds_under }
 import ./clues { Clue, fits, fitting }
 import ./puzzles { Puzzle }
 
@@ -33,10 +33,6 @@ pub fn Step.of(puzzle: Puzzle, at: Size) -> Step {
     before: fitting(rows, puzzle.clues[..at]),
     after: fitting(rows, puzzle.clues[..at + 1]),
   }
-}
-
-spec fn could_be(rows: [Row], cup: Int, kind: Kind) -> Bool {
-  any row in rows { row.get(cup) == kind }
 }
 
 spec fn Step.rules_out(self, cup: Int, kind: Kind) -> Bool {

@@ -20,6 +20,10 @@ def solve(level, clues):
     return [row for row in rows if all(score(guess, row) == marks for guess, marks in clues)]
 
 
+def kinds_by_cup(rows):
+    return [set(column) for column in zip(*rows)]
+
+
 def check_card(level, items):
     cups, kinds, clue_count = LEVELS[level]
     clues = read_clues(items)
@@ -42,7 +46,7 @@ def check_panel(items, top, clue, before, after):
     assert f"{placed} in the right place" in words and f"{misplaced} in the wrong place" in words
     gone = len(before) - len(after)
     assert f"Rules out {gone:,} of {len(before):,} rows, leaving {len(after)}." in words
-    assert read_cups(items) == [set(column) for column in zip(*after)]
+    assert read_cups(items) == kinds_by_cup(after)
 
     strip = [item for item in items if item.y > top + 140]
     listed = next((rows for rows in (before, after) if len(rows) <= 18), [])
@@ -55,11 +59,26 @@ def check_panel(items, top, clue, before, after):
     assert struck == [row for row in listed if row not in after]
 
 
+def follow_hint(level, items, clues):
+    """Crosses out beans as the printed hint says, and returns the kinds left in each cup."""
+    [hint] = [item.words for item in items if item.words.startswith("Hint")]
+    order = re.fullmatch(r".* in the order ([1-9](, [1-9])*)\.", hint)[1]
+    cups, kinds, _ = LEVELS[level]
+    left = [set(KINDS[:kinds])] * cups
+    for number in order.split(", "):
+        guess, marks = clues[int(number) - 1]
+        fewer = kinds_by_cup(row for row in itertools.product(*left) if score(guess, row) == marks)
+        assert fewer != left, f"clue {number} crosses nothing out in: {hint}"
+        left = fewer
+    return left
+
+
 def check_key(level, items, clues):
     left = [solve(level, clues[:used]) for used in range(len(clues) + 1)]
     tops = [item.y - 29 for item in items if re.fullmatch(r"Clue \d", item.words)]
     assert len(tops) == len(clues)
     assert [read_answer(items)] == left[-1]
+    assert follow_hint(level, items, clues) == kinds_by_cup(left[-1])
     for at, top in enumerate(tops):
         panel = [item for item in items if top < item.y < top + 198]
         check_panel(panel, top, clues[at], left[at], left[at + 1])
