@@ -16,8 +16,14 @@ pub fn Clue.allows(self, row: [Kind]) -> Bool {
 
 pub fn fitting(rows: [Row], clues: [Clue]) -> List<Row> {
   claim every row: Row { result.has(row) == (rows.has(row) and fits(row, clues)) }
-  claim result.size == rows.count(row => fits(row, clues))
+  claim result == rows.filter(row => fits(row, clues))
   claim if has_no_repeats(rows) { has_no_repeats(result) }
 
   rows.filter(row => clues.all(clue => clue.allows(row)))
+}
+
+// Clues can be applied one at a time.
+pub proof fn one_more_clue(rows: [Row], clues: [Clue], next: Clue) {
+  claim rows.filter(row => fits(row, clues)).filter(row => fits(row, [next]))
+    == rows.filter(row => fits(row, clues + [next]))
 }

@@ -2,9 +2,9 @@
 import random
 import ./beans { Kind, Row, score }
 import ./choices { Choices, pencil_route }
-import ./clues { Clue, fitting }
+import ./clues { Clue, fits, fitting, one_more_clue }
 import ./levels { Level }
-import ./puzzles { Puzzle, leaves_enough, max_shrink, scores_every_bean }
+import ./puzzles { Puzzle, leaves_enough, max_shrink, rows_left, scores_every_bean }
 
 // A clue divides the number of possible rows by at least this.
 const min_shrink = 2
@@ -17,15 +17,33 @@ pub fn Card.title(self) -> Text { "{@puzzle.level.title} card {@number}" }
 
 // A level and a number always give the same card, so its key can be made later.
 pub fn make(level: Level, number: Number) -> Card {
+  claim result.number == number and result.puzzle.level == level
+  claim result.puzzle.clues.size == level.clue_count
+  claim halves_each_time(level, result.puzzle.clues)
+  claim any kind in result.puzzle.hidden { kind != result.puzzle.hidden[0] }
+
+  // No card is made that its key would have no hint for.
+  claim pencil_route(level, result.puzzle.clues) is not none
+
   var rng = random.stream(number, Int(level))
   hidden = rng.choice(level.rows().filter(is_worth_hiding)) else panic("a level has no rows")
   Card { number, puzzle: puzzle_for(level, hidden, edit rng) }
+}
+
+spec fn halves_each_time(level: Level, given: [Clue]) -> Bool {
+  every at in 0..given.size {
+    2 * rows_left(level, given[..at + 1]) <= rows_left(level, given[..at])
+  }
 }
 
 fn is_worth_hiding(row: Row) -> Bool { row.any(kind => kind != row[0]) }
 
 // Starting again is simpler than backtracking, and even a hard card takes few tries.
 fn puzzle_for(level: Level, hidden: Row, edit rng: random.Rng) -> Puzzle {
+  claim result.level == level and result.hidden == hidden
+  claim result.clues.size == level.clue_count and halves_each_time(level, result.clues)
+  claim pencil_route(level, result.clues) is not none
+
   var candidates = modest_clues(level, hidden)
   loop {
     rng.shuffle(edit candidates)
@@ -46,11 +64,26 @@ fn modest_clues(level: Level, hidden: [Kind]) -> List<Clue> {
 
 // Takes the first candidate that makes a good next step, until the level has its clues.
 fn pick_chain(level: Level, candidates: [Clue]) -> List<Clue>? {
+  claim if result is some(given) {
+    given.size == level.clue_count and halves_each_time(level, given)
+  }
+
   var possible = level.rows(), chain = List<Clue>()
   for to_come in reverse 0..level.clue_count {
+    invariant chain.size + to_come == level.clue_count
+    invariant possible == level.rows().filter(row => fits(row, chain))
+    invariant halves_each_time(level, chain)
+
     clue = try candidates.first_where(next => is_good_step(level, possible, next, to_come))
+    proof one_more_clue(level.rows(), chain, clue)
+    spec earlier = chain
+    prove possible.size == rows_left(level, earlier)
     possible = fitting(possible, [clue])
     chain.push(clue)
+    prove 2 * possible.size <= rows_left(level, earlier)
+    prove possible.size == rows_left(level, chain)
+    prove every at in 0..=earlier.size { identical(chain[..at], earlier[..at]) }
+    prove identical(chain[..chain.size], chain)
   }
 
   chain

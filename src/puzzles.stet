@@ -50,7 +50,7 @@ spec fn keeps_a_tenth(level: Level, before: [Clue], after: [Clue]) -> Bool {
   10 * rows_left(level, after) >= rows_left(level, before)
 }
 
-spec fn rows_left(level: Level, given: [Clue]) -> Int {
+pub spec fn rows_left(level: Level, given: [Clue]) -> Int {
   level.rows().count(row => fits(row, given))
 }
 
