@@ -9,30 +9,33 @@ from pathlib import Path
 SVG = "{http://www.w3.org/2000/svg}"
 KINDS = ["plain", "black", "striped", "spotted", "half", "starred"]
 
-Item = namedtuple("Item", "y x shape words")
+Item = namedtuple("Item", "y x shape words opacity width", defaults=[0])
 
 
 def run(*arguments):
     return subprocess.check_output([os.environ["PROGRAM"], *map(str, arguments)])
 
 
-def walk(element, x=0, y=0):
+def walk(element, x=0, y=0, opacity=1):
+    opacity *= float(element.get("opacity", 1))
     if moved := re.match(r"translate\((\S+) (\S+)\)", element.get("transform", "")):
         x, y = x + int(moved[1]), y + int(moved[2])
     if element.tag == SVG + "use":
-        yield Item(y, x, element.get("href")[1:], "")
+        yield Item(y, x, element.get("href")[1:], "", opacity)
+    elif element.tag == SVG + "rect" and (x, y) != (0, 0):  # The one at 0, 0 is the paper.
+        yield Item(y, x, "box", "", opacity, int(element.get("width")))
     elif element.tag == SVG + "text":
-        yield Item(y + int(element.get("y")), x + int(element.get("x")), "", element.text)
+        yield Item(y + int(element.get("y")), x + int(element.get("x")), "", element.text, opacity)
     elif element.tag != SVG + "defs":
         for child in element:
-            yield from walk(child, x, y)
+            yield from walk(child, x, y, opacity)
 
 
 def read_page(svg):
     """Returns every shape and label, from the top down and from left to right."""
     root = ElementTree.fromstring(svg)
     _, _, width, height = map(int, root.get("viewBox").split())
-    defined = {element.get("id") for element in root.iter()}
+    defined = {element.get("id") for element in root.iter()} | {"box"}
     items = sorted(walk(root))
     for item in items:
         assert 0 < item.x < width and 0 < item.y < height, item
@@ -44,9 +47,15 @@ def beans(items):
     return tuple(item.shape for item in items if item.shape in KINDS)
 
 
+def read_legend(items):
+    """Returns each name in the legend, with the bean that's drawn above it."""
+    drawn = {(item.x, item.y): item.shape for item in items}
+    return [(item.words, drawn[item.x, item.y - 22]) for item in items if item.words in KINDS]
+
+
 def read_cups(items):
     """Returns the kinds in each cup that aren't crossed out."""
-    crossed = {(item.x, item.y) for item in items if item.shape == "cross"}
+    crossed = {(item.x, item.y) for item in items if item.shape == "cross" and item.opacity > 0.1}
     kept = [item for item in items if (item.x, item.y) not in crossed]
     return [
         set(beans(item for item in kept if abs(item.x - cup.x) < 40 and 0 < item.y - cup.y < 108))

@@ -3,7 +3,8 @@
 import itertools
 import re
 
-from pages import KINDS, beans, read_answer, read_clues, read_cups, read_pack, read_page, run
+from pages import KINDS, beans, run
+from pages import read_answer, read_clues, read_cups, read_legend, read_pack, read_page
 
 LEVELS = {"easy": (3, 4, 3), "medium": (4, 4, 4), "hard": (4, 6, 5)}  # cups, kinds, clues
 
@@ -24,7 +25,22 @@ def kinds_by_cup(rows):
     return [set(column) for column in zip(*rows)]
 
 
-def check_card(level, items):
+def check_legend(level, items):
+    _, kinds, _ = LEVELS[level]
+    assert read_legend(items) == [(kind, kind) for kind in KINDS[:kinds]]
+
+
+def check_cup_numbers(items):
+    labels = {(item.x, item.y): item.words for item in items}
+    for number, cup in enumerate((item for item in items if item.shape == "cup"), 1):
+        assert labels[cup.x, cup.y + 15] == f"Cup {number}"
+
+
+def check_card(level, number, items):
+    assert any(item.words.startswith(f"{level.title()} card {number} ") for item in items)
+    check_legend(level, items)
+    check_cup_numbers(items)
+
     cups, kinds, clue_count = LEVELS[level]
     clues = read_clues(items)
     assert len(clues) == clue_count
@@ -39,6 +55,52 @@ def check_card(level, items):
     return clues
 
 
+def check_crosses(items, before, after):
+    assert read_cups(items) == kinds_by_cup(after)
+
+    # The bold crosses are the new ones, so without them the cups are as they were.
+    assert all(item.opacity == 1 or item.opacity < 0.3 for item in items if item.shape == "cross")
+    earlier = [item for item in items if (item.shape, item.opacity) != ("cross", 1)]
+    assert read_cups(earlier) == kinds_by_cup(before)
+
+
+def check_sentences(items, before, after):
+    expected = []
+    for cup, (had, has) in enumerate(zip(kinds_by_cup(before), kinds_by_cup(after)), 1):
+        if had == has:
+            continue
+        if len(has) == 1:
+            expected.append(f"Cup {cup} must be {min(has)}.")
+        else:
+            gone = ", ".join(sorted(had - has, key=KINDS.index))
+            expected.append(f"Cup {cup} can't be {' or '.join(gone.rsplit(', ', 1))}.")
+    assert expected, "the clue crosses nothing out"
+    assert [item.words for item in items if re.match(r"Cup \d ", item.words)] == expected
+
+
+def check_strip(strip, before, after):
+    listed = next((rows for rows in (before, after) if len(rows) <= 18), [])
+    assert beans(strip) == sum(listed, ())
+    struck = [row_around(strip, item.x, item.y) for item in strip if item.shape == "strike"]
+    assert struck == [row for row in listed if row not in after]
+
+    words = [item.words for item in strip if item.words]
+    boxes = [item for item in strip if item.shape == "box"]
+    if listed:
+        [caption] = words
+        assert ("that were left" if listed == before else "that still fit") in caption
+        assert [row_around(strip, box.x + box.width / 2, box.y + 10) for box in boxes] == after
+    else:
+        rest = "The rest would give this guess a different score"
+        assert words == [f"{len(after)} still fit", rest]
+        share, whole = boxes
+        assert abs(share.width - whole.width * len(after) / len(before)) < 1
+
+
+def row_around(strip, x, y):
+    return beans(item for item in strip if item.y == y and abs(item.x - x) < 39)
+
+
 def check_panel(items, top, clue, before, after):
     guess, (placed, misplaced) = clue
     words = [item.words for item in items]
@@ -46,17 +108,10 @@ def check_panel(items, top, clue, before, after):
     assert f"{placed} in the right place" in words and f"{misplaced} in the wrong place" in words
     gone = len(before) - len(after)
     assert f"Rules out {gone:,} of {len(before):,} rows, leaving {len(after)}." in words
-    assert read_cups(items) == kinds_by_cup(after)
-
-    strip = [item for item in items if item.y > top + 140]
-    listed = next((rows for rows in (before, after) if len(rows) <= 18), [])
-    assert beans(strip) == sum(listed, ())
-    struck = [
-        beans(item for item in strip if item.y == strike.y and abs(item.x - strike.x) < 39)
-        for strike in strip
-        if strike.shape == "strike"
-    ]
-    assert struck == [row for row in listed if row not in after]
+    check_cup_numbers(items)
+    check_crosses(items, before, after)
+    check_sentences(items, before, after)
+    check_strip([item for item in items if item.y > top + 140], before, after)
 
 
 def follow_hint(level, items, clues):
@@ -73,7 +128,10 @@ def follow_hint(level, items, clues):
     return left
 
 
-def check_key(level, items, clues):
+def check_key(level, number, items, clues):
+    assert any(item.words == f"{level.title()} card {number}" for item in items)
+    check_legend(level, items)
+
     left = [solve(level, clues[:used]) for used in range(len(clues) + 1)]
     tops = [item.y - 29 for item in items if re.fullmatch(r"Clue \d", item.words)]
     assert len(tops) == len(clues)
@@ -87,9 +145,9 @@ def check_key(level, items, clues):
 for level in LEVELS:
     for number in [*range(1, 21), 2**63 - 1]:
         print(level, number)
-        clues = check_card(level, read_page(run("card", "-l", level, "-n", number)))
-        check_key(level, read_page(run("key", "-l", level, "-n", number)), clues)
+        clues = check_card(level, number, read_page(run("card", "-l", level, "-n", number)))
+        check_key(level, number, read_page(run("key", "-l", level, "-n", number)), clues)
 
-for number, card, key in read_pack("hard", 101, 4):
-    assert any(item.words.startswith(f"Hard card {number} ") for item in card)
-    check_key("hard", key, check_card("hard", card))
+    for number, card, key in read_pack(level, 101, 40):
+        print(level, number)
+        check_key(level, number, key, check_card(level, number, card))
