@@ -8,6 +8,7 @@ from pathlib import Path
 
 SVG = "{http://www.w3.org/2000/svg}"
 KINDS = ["plain", "black", "striped", "spotted", "half", "starred"]
+LEVELS = {"easy": (3, 4, 3), "medium": (4, 4, 4), "hard": (4, 6, 5)}  # cups, kinds, clues
 
 Item = namedtuple("Item", "y x shape words opacity width", defaults=[0])
 

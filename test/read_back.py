@@ -3,10 +3,8 @@
 import itertools
 import re
 
-from pages import KINDS, beans, run
+from pages import KINDS, LEVELS, beans, run
 from pages import read_answer, read_clues, read_cups, read_legend, read_pack, read_page
-
-LEVELS = {"easy": (3, 4, 3), "medium": (4, 4, 4), "hard": (4, 6, 5)}  # cups, kinds, clues
 
 
 def score(guess, hidden):
