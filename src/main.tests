@@ -73,6 +73,25 @@ test "a pack that can't be saved says so" with scenarios {
   })
 }
 
+test "a pack that stops partway leaves no card without its key" with scenarios {
+  blocked = each(5..=8)
+  with_tool(() => {
+    // A folder with the key's name makes its save fail.
+    expect run_command("pack class/easy-key-{blocked}.svg -l easy").exit_code == 0
+    expect run_command("pack class -l easy -n 1 --sheets 2").exit_code == 1
+    expect read_file("class/easy-cards-1-4.svg") is not none
+    expect read_file("class/easy-cards-5-8.svg") is none
+  })
+}
+
+test "saving replaces a file of the same name" with scenarios {
+  with_tool(() => {
+    expect run_command("key -l easy -n 7 -o page.svg") == CommandResult {}
+    expect run_command("card -l easy -n 7 -o page.svg") == CommandResult {}
+    expect read_file("page.svg") == card_picture.draw(maker.make(:easy, 7))
+  })
+}
+
 test "a wrong command line is refused" with scenarios {
   arguments =
     each("card -n 0", "card -n x", "card -n 9223372036854775808", "card -l tricky", "soup")
