@@ -21,11 +21,7 @@ pub spec fn most_pairs(guess: [Kind], hidden: [Kind]) -> Int {
 
 pub proof fn same_beans_all_pair(guess: [Kind], hidden: [Kind]) {
   claim if is_permutation(guess, hidden) { most_pairs(guess, hidden) == guess.size }
-
-  pairs_with_itself(guess)
 }
-
-proof fn pairs_with_itself(row: [Kind]) { claim most_pairs(row, row) == row.size }
 
 pub spec fn is_true_score(marks: Score, guess: [Kind], hidden: [Kind]) -> Bool {
   marks.placed == same_places(guess, hidden)

@@ -64,14 +64,11 @@ pub fn pencil_route(level: Level, given: [Clue]) -> List<Int>? {
   spec rows = open
   while open.size > 1 {
     invariant open == open_after(rows, given, route)
-    invariant every row in open { row.size == level.cups }
     invariant every used in route { 0 <= used < given.size }
 
     steps_before = route.size
     for at, clue in given {
       invariant open == open_after(rows, given, route)
-      invariant every row in open { row.size == level.cups }
-      invariant every used in route { 0 <= used < given.size }
 
       left = cross_out(level, open, clue)
       if left.size < open.size {

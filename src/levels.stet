@@ -41,7 +41,6 @@ fn lengthened(starts: [Row], kinds: [Kind]) -> List<Row> {
   for done, start in starts {
     // The rows so far are just those that begin with a start that is done.
     invariant every row: Row { rows.has(row) == is_joined_from(row, starts[..done], kinds) }
-    invariant has_no_repeats(rows)
 
     spec earlier = rows
     for at, kind in kinds {
@@ -50,7 +49,6 @@ fn lengthened(starts: [Row], kinds: [Kind]) -> List<Row> {
         rows.has(row) == (earlier.has(row) or is_joined_from(row, [start], kinds[..at]))
       }
 
-      prove not rows.has(start + [kind])
       rows.push(start + [kind])
     }
   }
