@@ -12,9 +12,10 @@
 5. No clue gives away too much, alone or after the clues above it.
 6. After each clue, the key rules out all that the clues so far rule out, and nothing else.
 7. Nothing on the pupil's card shows the answer.
+8. The key's hint leads to the hidden row, one clue at a time.
+9. A level and a number always give the same card, so that a key can be made long after printing.
 
 ## Other rules
-- A level and a number always give the same card, so that a key can be made long after printing.
 - The hidden row is never all of one kind. Such rows still count as possible answers to rule out.
 - The key lists whole rows when there are 18 or fewer, and otherwise shows their share as a bar.
 - Cards in a pack are made independently, so two may hide the same row.

@@ -33,16 +33,32 @@ and number, which are all that `key` needs.
 
 ## What's proved, and what's tested
 
-**Proved:**
+**Proved,** of what's worked out before anything is drawn:
 - A score is true, and counts no bean twice, however kinds repeat.
-- The rows that are worked out for each step of the key are just those that fit the clues so far,
-  and include the hidden row. A bean is ruled out of a cup just when none of them has it there.
+- A card has the level and number that the search was asked for, and that level's count of clues.
+  Each clue rules out at least half of the rows that are left. The hidden row isn't all of one kind.
+- The rows for each step of the key are just those that fit the clues so far, each listed once, and
+  they include the hidden row.
+- A bean is ruled out of a cup just when none of those rows has it there. Its cross is new just
+  when it was possible before this clue, and a cup has a sentence just when it has a new cross.
+- Following the hint's order leaves the hidden row and no other, for a pupil who crosses out all
+  that each clue rules out, given the beans that are left.
 
-**Checked on every card as it's made,** by a check that's proved to accept just the right puzzles:
+**Checked on every card as it's made,** by checks that are proved to pass no card that breaks these:
 - Exactly one row fits all the clues, and it's the hidden row.
 - Dropping any clue lets another row fit.
-- The hidden row isn't one of the guesses.
+- No guess is the hidden row, or its beans in another order.
+- No clue rules out more than nine rows in ten, alone or after the clues above it.
+- The card can be solved one clue at a time.
 
-**Only tested:** that the search finds a card, how guesses are chosen, the key's counts, sentences
-and hint, the commands, and the drawing, including that a card doesn't show its answer.
-test/read_back.py, which needs Python 3, reads the finished pictures and solves them afresh.
+**Only tested:** that the search finds a card, that each clue lets a pupil cross out a bean, the
+commands and saving, and all the wording and drawing. Three scripts, which need Python 3, read the
+finished pictures:
+- test/read_back.py solves 183 cards afresh. It checks each key's answer, counts, crosses, sentences,
+  rows, bars and legend, and follows its printed hint to the answer.
+- test/no_giveaway.py checks that a card doesn't show its answer. Apart from their numbers, guesses
+  and scores, 32 cards of each level are the same byte for byte, and so are their sheets.
+- test/printed_cards.py checks that 1,980 cards, 360 of them hard, still have the clues and answers
+  that they were first printed with.
+
+Nothing checks how the pictures look, such as whether a bean's pattern suits its name.
