@@ -47,6 +47,7 @@ and number, which are all that `key` needs.
 **Checked on every card as it's made,** by checks that are proved to pass no card that breaks these:
 - Exactly one row fits all the clues, and it's the hidden row.
 - Dropping any clue lets another row fit.
+- Each guess has a bean for every cup, and only the level's kinds.
 - No guess is the hidden row, or its beans in another order.
 - No clue rules out more than nine rows in ten, alone or after the clues above it.
 - The card can be solved one clue at a time.

@@ -14,6 +14,7 @@ pub type Puzzle {
   claim has_one_answer(@level, @hidden, @clues)
   claim needs_every_clue(@level, @hidden, @clues)
   claim never_guesses(@hidden, @clues)
+  claim guesses_suit(@level, @clues)
   claim gives_little_away(@level, @clues)
 
 // A pupil is never left with only the order of the beans to find.
@@ -33,6 +34,11 @@ spec fn needs_every_clue(level: Level, hidden: [Kind], given: [Clue]) -> Bool {
 
 spec fn never_guesses(hidden: [Kind], given: [Clue]) -> Bool {
   every clue in given { clue.guess != hidden }
+}
+
+// Each guess has a bean for every cup, and only kinds that the card's legend shows.
+spec fn guesses_suit(level: Level, given: [Clue]) -> Bool {
+  every clue in given { level.allows(clue.guess) }
 }
 
 spec fn gives_little_away(level: Level, given: [Clue]) -> Bool {
@@ -64,13 +70,16 @@ pub fn Puzzle.of(level: Level, hidden: Row, given: List<Clue>) -> Puzzle? {
     == (has_one_answer(level, hidden, given)
       and needs_every_clue(level, hidden, given)
       and never_guesses(hidden, given)
+      and guesses_suit(level, given)
       and gives_little_away(level, given))
   claim if result is some(made) {
     made.level == level and made.hidden == hidden and made.clues == given
   }
 
+  rows = level.rows()
+  if given.any(clue => not rows.has(clue.guess)) { return none }
   if given.any(clue => clue.guess == hidden) { return none }
-  if not fitting(level.rows(), given).has(hidden) { return none }
+  if not fitting(rows, given).has(hidden) { return none }
   if finds_rival(level, hidden, given) { return none }
   for at in 0..given.size {
     if not finds_rival(level, hidden, given[..at] + given[at + 1..]) { return none }

@@ -34,6 +34,14 @@ test "a hidden row with a kind from another level is refused" {
   expect not is_accepted("fff", [clue("abc", 0, 0), clue("ddd", 0, 0)])
 }
 
+test "a guess with a kind from another level is refused" {
+  expect not is_accepted("bca", [clue("aaf", 0, 1), clue("bcb", 2, 0)])
+}
+
+test "a guess with too few beans or too many is refused" {
+  expect not is_accepted("bca", [clue("aba", 1, 1), clue(each("", "aa", "aadd"), 0, 1)])
+}
+
 test "a guess that is the hidden beans in another order is refused" {
   expect not is_accepted("bca", [clue("abc", 0, 3), clue("bdd", 1, 0)])
 }
