@@ -56,7 +56,8 @@ and number, which are all that `key` needs.
 commands and saving, and all the wording and drawing. Three scripts, which need Python 3, read the
 finished pictures:
 - test/read_back.py solves 183 cards afresh. It checks each key's answer, counts, crosses, sentences,
-  rows, bars and legend, and follows its printed hint to the answer.
+  rows, bars and legend, and follows its printed hint to the answer. It also reads each card's
+  instructions, and the numbers on its clues and columns.
 - test/no_giveaway.py checks that a card doesn't show its answer. Apart from their numbers, guesses
   and scores, 32 cards of each level are the same byte for byte, and so are their sheets.
 - test/printed_cards.py checks that 1,980 cards, 360 of them hard, still have the clues and answers

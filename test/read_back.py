@@ -6,6 +6,13 @@ import re
 from pages import KINDS, LEVELS, beans, run
 from pages import read_answer, read_clues, read_cups, read_legend, read_pack, read_page
 
+# A pupil who is told other rules won't find the key's answer.
+INSTRUCTIONS = [
+    "One bean hides under each cup. Kinds may repeat, or be missing.",
+    "These guesses are wrong. No bean counts twice in a score.",
+    "Cross out beans until each cup has just one left.",
+]
+
 
 def score(guess, hidden):
     placed = sum(a == b for a, b in zip(guess, hidden))
@@ -34,12 +41,30 @@ def check_cup_numbers(items):
         assert labels[cup.x, cup.y + 15] == f"Cup {number}"
 
 
+def check_column_headings(items, cups):
+    """Each bean of a guess is below the name of its cup."""
+    first_cup = next(item for item in items if item.shape == "cup")
+    table = [item for item in items if item.y < first_cup.y]
+    headings = [item for item in table if item.words.startswith("Cup ")]
+    assert [item.words for item in headings] == [f"Cup {cup + 1}" for cup in range(cups)]
+    assert {item.x for item in table if item.shape in KINDS} == {item.x for item in headings}
+
+
+def check_clue_numbers(items, pattern, count):
+    """Clues count from 1 down the page, which is how the hint names them."""
+    numbers = [int(found[1]) for item in items if (found := re.fullmatch(pattern, item.words))]
+    assert numbers == list(range(1, count + 1))
+
+
 def check_card(level, number, items):
     assert any(item.words.startswith(f"{level.title()} card {number} ") for item in items)
+    assert [item.words for item in items if item.words in INSTRUCTIONS] == INSTRUCTIONS
     check_legend(level, items)
     check_cup_numbers(items)
 
     cups, kinds, clue_count = LEVELS[level]
+    check_column_headings(items, cups)
+    check_clue_numbers(items, r"(\d)\.", clue_count)
     clues = read_clues(items)
     assert len(clues) == clue_count
     [answer] = solve(level, clues)
@@ -129,6 +154,7 @@ def follow_hint(level, items, clues):
 def check_key(level, number, items, clues):
     assert any(item.words == f"{level.title()} card {number}" for item in items)
     check_legend(level, items)
+    check_clue_numbers(items, r"Clue (\d)", len(clues))
 
     left = [solve(level, clues[:used]) for used in range(len(clues) + 1)]
     tops = [item.y - 29 for item in items if re.fullmatch(r"Clue \d", item.words)]
