@@ -53,7 +53,7 @@ and number, which are all that `key` needs.
 - The card can be solved one clue at a time.
 
 **Only tested:** that the search finds a card, that each clue lets a pupil cross out a bean, the
-commands and saving, and all the wording and drawing. Three scripts, which need Python 3, read the
+commands and saving, and all the wording and drawing. Four scripts, which need Python 3, read the
 finished pictures:
 - test/read_back.py solves 183 cards afresh. It checks each key's answer, counts, crosses, sentences,
   rows, bars and legend, and follows its printed hint to the answer. It also reads each card's
@@ -62,5 +62,6 @@ finished pictures:
   and scores, 32 cards of each level are the same byte for byte, and so are their sheets.
 - test/printed_cards.py checks that 1,980 cards, 360 of them hard, still have the clues and answers
   that they were first printed with.
+- test/on_paper.py checks the paper sizes, and that each kind of bean keeps its pattern.
 
-Nothing checks how the pictures look, such as whether a bean's pattern suits its name.
+No test renders the pictures, so none would see words that overlap, or a bean too small to read.
