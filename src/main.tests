@@ -20,6 +20,14 @@ test "a random card shows the number that makes it again" with scenarios {
   })
 }
 
+test "without a number, runs don't all give the same cards" with scenarios {
+  arguments = each("card -l easy", "pack class -l easy")
+  with_tool(() => {
+    outputs = List.filled_by(4, _ => run_command(arguments).stdout)
+    expect Set.of(outputs).size > 1
+  })
+}
+
 test "a key is printed, or saved" with scenarios {
   with_tool(() => {
     svg = key_picture.draw(maker.make(:easy, 7))
