@@ -25,7 +25,8 @@ and number, which are all that `key` needs.
 
 ## How guesses are chosen
 
-- Each clue rules out at least half of the rows that are left, and lets a pupil cross out a bean.
+- Each clue rules out at least half of the rows that are left. Together with the clues above it,
+  it lets a pupil cross out a bean.
 - No clue rules out more than nine rows in ten, whether alone or after the clues above it.
 - No guess is just the hidden beans in another order.
 - A card can be solved by looking at one clue at a time, beside the beans that aren't crossed out.
@@ -52,9 +53,9 @@ and number, which are all that `key` needs.
 - No clue rules out more than nine rows in ten, alone or after the clues above it.
 - The card can be solved one clue at a time.
 
-**Only tested:** that the search finds a card, that each clue lets a pupil cross out a bean, the
-commands and saving, and all the wording and drawing. Four scripts, which need Python 3, read the
-finished pictures:
+**Only tested:** that the search finds a card, that the levels have the sizes in the table, that each
+clue lets a pupil cross out a bean, the commands and saving, and the wording and drawing. Four
+scripts, which need Python 3, read the finished pictures:
 - test/read_back.py solves 183 cards afresh. It checks each key's answer, counts, crosses, sentences,
   rows, bars and legend, and follows its printed hint to the answer. It also reads each card's
   instructions, and the numbers on its clues and columns.
