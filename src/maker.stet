@@ -18,6 +18,7 @@ pub fn Card.title(self) -> Text { "{@puzzle.level.title} card {@number}" }
 // A level and a number always give the same card, so its key can be made later.
 pub fn make(level: Level, number: Number) -> Card {
   claim result.number == number and result.puzzle.level == level
+  claim result.puzzle.hidden == hidden_row(level, number)
   claim result.puzzle.clues.size == level.clue_count
   claim halves_each_time(level, result.puzzle.clues)
   claim any kind in result.puzzle.hidden { kind != result.puzzle.hidden[0] }
@@ -25,10 +26,24 @@ pub fn make(level: Level, number: Number) -> Card {
   // No card is made that its key would have no hint for.
   claim pencil_route(level, result.puzzle.clues) is not none
 
-  var rng = random.stream(number, Int(level))
-  hidden = rng.choice(level.rows().filter(is_worth_hiding)) else panic("a level has no rows")
+  var rng = generator(level, number)
+  hidden = hide(level, edit rng)
   Card { number, puzzle: puzzle_for(level, hidden, edit rng) }
 }
+
+// A card's answer, without the far slower search for its clues.
+pub fn hidden_row(level: Level, number: Number) -> Row {
+  var rng = generator(level, number)
+  hide(level, edit rng)
+}
+
+fn generator(level: Level, number: Number) -> random.Rng { random.stream(number, Int(level)) }
+
+fn hide(level: Level, edit rng: random.Rng) -> Row {
+  rng.choice(rows_to_hide(level)) else panic("a level has no rows")
+}
+
+pub fn rows_to_hide(level: Level) -> List<Row> { level.rows().filter(is_worth_hiding) }
 
 spec fn halves_each_time(level: Level, given: [Clue]) -> Bool {
   every at in 0..given.size {

@@ -47,6 +47,15 @@ test "any row may be hidden, unless it's all of one kind" {
   expect ["aaa", "bbb", "ccc", "ddd"].all(letters => not hidden.has(row(letters)))
 }
 
+test "a card's row can be found without its clues" {
+  (level, number) = (each(Level.all), each(1, 24, Int.max_value()))
+  expect hidden_row(level, number) == make(level, number).puzzle.hidden
+}
+
+test "the levels have 60, 252 and 1,290 rows to hide" {
+  expect Level.all.map(level => rows_to_hide(level).size) == [60, 252, 1290]
+}
+
 // If this fails, a card that a teacher has already printed would get the wrong key.
 // test/printed_cards.py pins many more.
 test "numbered cards stay as they were first printed" {
