@@ -3,7 +3,7 @@ import io
 import ./card_picture { cards_per_sheet }
 import ./key_picture
 import ./levels { Level }
-import ./maker { Number }
+import ./maker { Number, OutOfNumbers }
 
 // A number that's picked at random is short enough to copy from a printed card.
 const max_random_number = 99_999
@@ -47,8 +47,6 @@ KeyOptions is cli.Cli {
 PackOptions is cli.Cli {
   level as "-l --level", number as "-n --number", sheets as "-s --sheets"
 }
-
-type OutOfNumbers {}
 
 fn random_number() -> Number { 1 + Random.below(max_random_number) }
 

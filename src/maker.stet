@@ -11,6 +11,8 @@ const min_shrink = 2
 
 pub type Number = Int where it >= 1, "must be 1 or more"
 
+pub data OutOfNumbers {}
+
 pub data Card { number: Number, puzzle: Puzzle }
 
 pub fn Card.title(self) -> Text { "{@puzzle.level.title} card {@number}" }
