@@ -20,9 +20,14 @@ pub fn draw(card: Card) -> Text {
   drawing.document(:a6, card.title(), face(card.title(), card.puzzle.level, card.puzzle.clues))
 }
 
-// An A4 sheet of cards, with dashed lines to cut along.
+// A web page with as many sheets as the cards need.
+pub fn draw_sheets(cards: [Card]) -> Text {
+  drawing.web_page("Beans Under the Cups", cards.chunks(cards_per_sheet).map(draw_sheet))
+}
+
+// An A4 sheet of cards, with dashed lines to cut along. Spare places stay empty.
 pub fn draw_sheet(cards: [Card]) -> Text {
-  require cards.size == cards_per_sheet
+  require 1 <= cards.size <= cards_per_sheet
 
   var parts = List<Html>()
   for at, card in cards {

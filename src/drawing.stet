@@ -31,6 +31,24 @@ pub fn document(paper: Paper, title: Str, parts: List<Html>) -> Text {
     """
 }
 
+// A web page that prints each A4 document on its own sheet. Documents repeat the ids of their
+// shapes, which is harmless only because every copy is the same.
+pub fn web_page(title: Str, documents: [Text]) -> Text {
+  heading: Html = "<title>{title}</title>"
+  """
+    <!doctype html>
+    <html lang="en">
+    <head>
+    <meta charset="utf-8">
+    {heading.text()}
+    <style>body \{ margin: 0 } svg \{ display: block } svg + svg \{ break-before: page }</style>
+    </head>
+    <body>
+    {documents.join("")}</body>
+    </html>\n
+    """
+}
+
 fn in_mm(units: Int) -> Text { "{F64(units) / F64(units_per_mm)}mm" }
 
 pub fn group(x: Int, y: Int, parts: List<Html>) -> Html {

@@ -1,0 +1,14 @@
+import ./maker
+
+test "a web page has the cards in order, four to a sheet, with no empty sheet" {
+  (count, sheet_count) = each((1, 1), (4, 1), (5, 2), (8, 2), (11, 3))
+  cards = List.filled_by(count, at => maker.make(Level.all[at % 2], at + 1))
+  sheets = List.filled_by(sheet_count, at => draw_sheet(cards[4 * at..min(4 * at + 4, count)]))
+  expect draw_sheets(cards).ends_with("<body>\n{sheets.join("")}</body>\n</html>\n")
+}
+
+test "a sheet with spare places still has both cutting lines" {
+  sheet = draw_sheet([maker.make(:easy, 1)])
+  expect sheet.count("Easy card") == 1
+  expect sheet.contains("M420 0V1188M0 594H840")
+}
