@@ -54,8 +54,13 @@ fn route_to_answer(puzzle: Puzzle) -> List<Int> {
   route
 }
 
+// The numbers of the clues to use, as in "2, 1, 3, 2".
+pub fn hint_order(puzzle: Puzzle) -> Text {
+  route_to_answer(puzzle).map(at => "{at + 1}").join(", ")
+}
+
 fn hint(puzzle: Puzzle) -> Text {
-  order = route_to_answer(puzzle).map(at => "{at + 1}").join(", ")
+  order = hint_order(puzzle)
   "Hint for a pupil who is stuck: cross out beans with one clue at a time, in the order {order}."
 }
 
