@@ -1,9 +1,12 @@
 import cli
 import io
+import ./answer_sheet
 import ./card_picture { cards_per_sheet }
+import ./class_set { CardName, Counts, TooFewRows }
 import ./key_picture
 import ./levels { Level }
-import ./maker { Number, OutOfNumbers }
+import ./maker { Card, Number, OutOfNumbers }
+import ./used_file { WrongLine }
 
 // A number that's picked at random is short enough to copy from a printed card.
 const max_random_number = 99_999
@@ -13,6 +16,8 @@ type Command =
   | card(CardOptions)                    // draw a pupil's card, as SVG
   | key(KeyOptions)                      // draw a card's answer, and what each clue rules out
   | pack(folder: cli.File, PackOptions)  // save A4 sheets of four cards, and each card's key
+  // save cards with no repeated answers, and an answer sheet
+  | class(folder: cli.File, ClassOptions)
 
 data CardOptions {
   level: Level = :medium,  // how hard the card is
@@ -34,6 +39,16 @@ data PackOptions {
   sheets: SheetCount = 1,  // how many sheets to make
 }
 
+type CardCount = Int where 0 <= it <= 120, "must be from 0 to 120"
+
+data ClassOptions {
+  easy: CardCount = 0,    // how many easy cards
+  medium: CardCount = 0,  // how many medium cards
+  hard: CardCount = 0,    // how many hard cards
+  number: Number?,        // the number that each level starts at, or else one at random
+  used: cli.File?,        // cards whose rows to avoid, one to a line, as in "hard 24"
+} where 1 <= easy + medium + hard <= 120, "--easy, --medium and --hard must total 1 to 120"
+
 Command is cli.Cli
 
 CardOptions is cli.Cli {
@@ -47,6 +62,10 @@ KeyOptions is cli.Cli {
 PackOptions is cli.Cli {
   level as "-l --level", number as "-n --number", sheets as "-s --sheets"
 }
+
+ClassOptions is cli.Cli { number as "-n --number" }
+
+type UsedFileInTheWay {}
 
 fn random_number() -> Number { 1 + Random.below(max_random_number) }
 
@@ -76,6 +95,32 @@ fn save_sheet(folder: Path, level: Level, first: Number) {
   io.save("{folder}/{level.name}-cards-{first}-{last}.svg", card_picture.draw_sheet(cards))
 }
 
+fn save_class(folder: Path, options: ClassOptions) {
+  used_path = options.used?.path()
+  used = if used_path is some(path) { used_file.parse(io.read(path)) } else { List<CardName>() }
+  counts = Counts { easy: options.easy, medium: options.medium, hard: options.hard }
+  cards = class_set.make(counts, options.number else random_number(), used)
+
+  io.make_folders(folder)
+  answers_path: Path = "{folder}/answers.html"
+  cards_path: Path = "{folder}/cards.html"
+  if used_path is some(path) {
+    if io.is_same_file(path, answers_path) or io.is_same_file(path, cards_path) {
+      fail UsedFileInTheWay {}
+    }
+  }
+
+  // The answers are saved first, so that a run that's cut short leaves no new card without one.
+  io.save(answers_path, answer_sheet.draw(cards))
+  io.save(cards_path, card_picture.draw_sheets(cards))
+  for card in cards { Console.print(list_line(card)) }
+}
+
+fn list_line(card: Card) -> Text {
+  row = card.puzzle.hidden.map(kind => kind.name).join(" ")
+  "{card.puzzle.level.name} {card.number}: {row}"
+}
+
 fn run(command: Command) {
   match command {
     :card(options) => {
@@ -87,6 +132,7 @@ fn run(command: Command) {
       deliver(key_picture.draw(card), options.out)
     }
     :pack(folder, options) => save_pack(folder.path(), options)
+    :class(folder, options) => save_class(folder.path(), options)
   }
 }
 
@@ -96,6 +142,13 @@ fn main() -> u8 {
     return match e {
       io.Error(problem) => io.report(1, "beans: {problem}")
       OutOfNumbers(_) => io.report(2, "beans: the last card's number would be too large")
+      UsedFileInTheWay(_) => io.report(2, "beans: saving the set would replace the used file")
+      WrongLine(wrong) =>
+        io.report(1, "beans: line {wrong.line_number} of the used file isn't a level and a number")
+      TooFewRows(short) => io.report(
+        1,
+        "beans: too few rows are left: {short.level.name} can give only {short.rows_left} more",
+      )
     }
   }
 

@@ -21,7 +21,7 @@ test "a random card shows the number that makes it again" with scenarios {
 }
 
 test "without a number, runs don't all give the same cards" with scenarios {
-  arguments = each("card -l easy", "pack class -l easy")
+  arguments = each("card -l easy", "pack class -l easy", "class set --easy 1")
   with_tool(() => {
     outputs = List.filled_by(4, _ => run_command(arguments).stdout)
     expect Set.of(outputs).size > 1
@@ -106,5 +106,173 @@ test "a wrong command line is refused" with scenarios {
   with_tool(() => {
     refused = run_command(arguments)
     expect refused.exit_code == 2 and refused.stdout == ""
+  })
+}
+
+fn listing(lines: [Text]) -> CommandResult { CommandResult { stdout: "{lines.join("\n")}\n" } }
+
+test "a class set passes over a repeated row" with scenarios {
+  with_tool(() => {
+    expect run_command("class set --easy 8 --number 1") == listing([
+      "easy 1: striped spotted black",
+      "easy 2: plain black spotted",
+      "easy 3: striped spotted plain",
+      "easy 4: black plain plain",
+      "easy 5: black plain striped",
+      "easy 6: spotted plain black",
+      "easy 8: spotted black plain",
+      "easy 9: plain plain black",
+    ])
+  })
+}
+
+test "a class set goes from easy to hard" with scenarios {
+  with_tool(() => {
+    expect run_command("class set --hard 2 --easy 1 --medium 2 --number 5") == listing([
+      "easy 5: black plain striped",
+      "medium 5: black plain spotted striped",
+      "medium 6: black spotted plain black",
+      "hard 5: half starred striped spotted",
+      "hard 6: striped black striped plain",
+    ])
+  })
+}
+
+test "a class set's hard cards avoid its medium cards' rows" with scenarios {
+  with_tool(() => {
+    expect run_command("class set --medium 9 --hard 2 --number 98") == listing([
+      "medium 98: plain black spotted spotted",
+      "medium 99: striped striped striped spotted",
+      "medium 100: striped black striped spotted",
+      "medium 101: black plain striped spotted",
+      "medium 102: striped spotted spotted spotted",
+      "medium 103: striped spotted plain striped",
+      "medium 104: spotted striped black spotted",
+      "medium 105: striped striped black striped",
+      "medium 106: striped striped plain spotted",
+      "hard 99: spotted striped starred starred",
+      "hard 100: spotted striped black striped",
+    ])
+  })
+}
+
+test "a class set avoids the used cards' rows, and leaves their file alone" with scenarios {
+  with_tool(() => {
+    used = "easy 1: striped spotted black\neasy 2: plain black spotted\neasy 3: striped spotted plain\n\r\n  easy   5 \r\neasy 2"
+    write_file("used.txt", used)
+    expect run_command("class set --easy 4 --medium 0 --number 1 --used used.txt") == listing([
+      "easy 4: black plain plain",
+      "easy 6: spotted plain black",
+      "easy 8: spotted black plain",
+      "easy 9: plain plain black",
+    ])
+    expect read_file("used.txt") == used
+  })
+}
+
+test "a used card's row comes from its level and number, and counts for other levels"
+    with scenarios {
+  with_tool(() => {
+    used = "hard 24: plain striped black spotted\n"
+    write_file("used.txt", used)
+    expect run_command("class set --medium 2 --number 11 --used used.txt") == listing([
+      "medium 12: plain striped black spotted",
+      "medium 13: striped striped spotted striped",
+    ])
+    expect read_file("used.txt") == used
+  })
+}
+
+test "a class set saves its cards and answers, over any older ones" with scenarios {
+  with_tool(() => {
+    expect run_command("class new/set --easy 9").exit_code == 0
+    expect run_command("class new/set --easy 3 --medium 2 -n 6").exit_code == 0
+
+    cards = [(Level.easy, 6), (:easy, 7), (:easy, 8), (:medium, 6), (:medium, 7)].map(
+      ((level, number)) => maker.make(level, number)
+    )
+    expect read_file("new/set/cards.html") == card_picture.draw_sheets(cards)
+    expect read_file("new/set/answers.html") == answer_sheet.draw(cards)
+  })
+}
+
+test "without a number, a class set's levels start at the same one" with scenarios {
+  with_tool(() => {
+    picked = run_command("class set --easy 2 --medium 2")
+    first = picked.stdout.cut(':').0.trim_prefix("easy ")
+    expect run_command("class set --easy 2 --medium 2 -n {first}") == picked
+  })
+}
+
+// Returns the message, once it has checked that nothing else came of the command.
+fn refusal(arguments: Str, exit_code: Int) -> Text {
+  refused = run_command("class set {arguments}")
+  expect refused.exit_code == exit_code and refused.stdout == "" and refused.stderr != ""
+
+  // This save would fail if there were a folder of that name.
+  expect run_command("card -l easy -o set") == CommandResult {}
+  refused.stderr
+}
+
+test "a class set with a wrong command line is refused" with scenarios {
+  arguments = each(
+    "",
+    "--easy 0",
+    "--easy 40 --medium 41 --hard 40 --number 1",
+    "--hard 121",
+    "--easy -1 --medium 2",
+    "--easy {Int.max_value()} --medium {Int.max_value()} --hard 3",
+    "--easy 1 -n 0",
+    "--easy 2 -n {Int.max_value()}",
+    "--easy 1 --medium 2 -n {Int.max_value()}",
+  )
+
+  with_tool(() => { _ = refusal(arguments, 2) })
+}
+
+test "a class set with too few rows left says how many cards the level could give" with scenarios {
+  with_tool(() => {
+    write_file("used.txt", "easy 1\neasy 7\neasy 2\n")
+    expect refusal("--easy 59 --number 1 --used used.txt", 1)
+      == "beans: too few rows are left: easy can give only 58 more\n"
+  })
+}
+
+test "a class set names the first wrong line of its used file" with scenarios {
+  with_tool(() => {
+    write_file("used.txt", "easy 1\n\nmedium 0\ntricky 4\n")
+    expect refusal("--easy 4 --number 1 --used used.txt", 1)
+      == "beans: line 3 of the used file isn't a level and a number\n"
+  })
+}
+
+test "a class set whose used file is missing is refused" with scenarios {
+  with_tool(() => {
+    expect refusal("--easy 4 --used lost.txt", 1).contains("lost.txt")
+  })
+}
+
+test "a class set isn't saved over its used file" with scenarios {
+  (name, other) = each(("cards.html", "answers.html"), ("answers.html", "cards.html"))
+  with_tool(() => {
+    write_file("set/{name}", "easy 1\n")
+    expect run_command("class set --easy 1 --used ./set/{name}") == CommandResult {
+      exit_code: 2,
+      stderr: "beans: saving the set would replace the used file\n",
+    }
+
+    expect read_file("set/{name}") == "easy 1\n" and read_file("set/{other}") is none
+  })
+}
+
+test "a class set that can't be saved prints no list, and leaves no card without its answer"
+    with scenarios {
+  blocked = each("answers.html", "cards.html")
+  with_tool(() => {
+    write_file("set/{blocked}/note.txt", "A folder with the file's name makes its save fail.")
+    failed = run_command("class set --easy 4")
+    expect failed.exit_code == 1 and failed.stdout == "" and failed.stderr.contains(blocked)
+    expect read_file("set/cards.html") is none
+    expect (read_file("set/answers.html") is not none) == (blocked == "cards.html")
   })
 }
