@@ -7,7 +7,7 @@ So no word, title, attribute, comment or order of beans can tell one answer from
 import re
 from pathlib import Path
 
-from pages import KINDS, LEVELS, read_answer, read_clues, read_pack, run
+from pages import KINDS, LEVELS, make_class, pictures_in, read_answer, read_clues, read_pack, run
 
 BEAN_OR_SCORE = re.compile(rf'(?<=href="#)(?:{"|".join(KINDS)})(?=")|(?<=>)\d(?=<)')
 
@@ -32,6 +32,7 @@ def expect_alike(pictures):
         assert picture == pictures[0], set(picture.splitlines()) ^ set(pictures[0].splitlines())
 
 
+wrappers = []
 for level, (cups, kinds, _) in LEVELS.items():
     pack = list(read_pack(level, 1, 32))
     cards = [(number, read_clues(card)) for number, card, _ in pack]
@@ -48,3 +49,14 @@ for level, (cups, kinds, _) in LEVELS.items():
         svg = Path(f"class/{level}-cards-{at + 1}-{at + 4}.svg").read_bytes().decode()
         sheets.append(blanked(svg, cards[at : at + 4]))
     expect_alike(sheets)
+
+    # A class set's page has those same sheets, in a wrapper that never changes.
+    clues = dict(cards)
+    chosen = [(number, clues[number]) for _, number, _ in make_class(f"--{level}", 20, "-n", 1)]
+    wrapper = Path("set/cards.html").read_text("utf-8")
+    for at, svg in enumerate(pictures_in("set/cards.html")):
+        expect_alike([sheets[0], blanked(svg, chosen[4 * at : 4 * at + 4])])
+        wrapper = wrapper.replace(svg, "")
+    wrappers.append(wrapper)
+
+expect_alike(wrappers)

@@ -88,3 +88,18 @@ def read_pack(level, first, count):
         for at, number in enumerate(range(start, start + 4)):
             quarter = [item for item in sheet if (item.y // 594, item.x // 420) == divmod(at, 2)]
             yield number, quarter, read_page(Path(f"class/{level}-key-{number}.svg").read_bytes())
+
+
+def pictures_in(path):
+    """Returns a web page's pictures, which are all that its body may hold."""
+    body = re.fullmatch(r".*?<body>\n(.*)</body>\n</html>\n", Path(path).read_text("utf-8"), re.S)[1]
+    pictures = re.findall(r"<svg .*?</svg>\n", body, re.S)
+    assert "".join(pictures) == body
+    return pictures
+
+
+def make_class(*options):
+    """Makes a class set in the folder set, and returns each level, number and row in its list."""
+    lines = run("class", "set", *options).decode().splitlines()
+    found = [re.fullmatch(r"(\w+) (\d+): (\w+(?: \w+)*)", line) for line in lines]
+    return [(line[1], int(line[2]), tuple(line[3].split())) for line in found]

@@ -1,0 +1,67 @@
+#!/usr/bin/env python3
+"""Reads class sets back, and compares each card and answer with what `card` and `key` give."""
+import os
+import re
+import time
+from pathlib import Path
+
+from pages import KINDS, beans, make_class, pictures_in, run
+from pages import read_answer, read_legend, read_page
+
+
+def read_places():
+    """Yields what's in each place on each sheet, measured from that place's corner."""
+    for svg in pictures_in("set/cards.html"):
+        sheet = read_page(svg)
+        for place in range(4):
+            inside = [item for item in sheet if (item.y // 594, item.x // 420) == divmod(place, 2)]
+            yield [item._replace(y=item.y % 594, x=item.x % 420) for item in inside]
+
+
+def read_entries(svg):
+    """Returns the name, row and hint on each line of a page of answers."""
+    page = read_page(svg)
+    assert read_legend(page) == [(kind, kind) for kind in KINDS]
+    entries = []
+    for name in (item for item in page if re.fullmatch(r"\w+ card \d+", item.words)):
+        line = [item for item in page if abs(item.y - name.y) < 13]
+        [_, hint] = [item.words for item in line if item.words]
+        entries.append((name.words, beans(line), hint))
+    return entries
+
+
+def check(first, **counts):
+    listed = make_class("-n", first, *(f"--{level}={count}" for level, count in counts.items()))
+    assert [level for level, _, _ in listed] == [
+        level for level, count in counts.items() for _ in range(count)
+    ]
+    assert len({row for _, _, row in listed}) == len(listed)
+    assert sorted(os.listdir("set")) == ["answers.html", "cards.html"]
+
+    cards, entries = [], []
+    for level, number, row in listed:
+        cards.append(read_page(run("card", "-l", level, "-n", number)))
+        key = read_page(run("key", "-l", level, "-n", number))
+        assert row == read_answer(key), f"{level} {number}"
+        [hint] = [item.words for item in key if item.words.startswith("Hint")]
+        order = re.fullmatch(r".* in the order (.*)\.", hint)[1]
+        entries.append((f"{level.title()} card {number}", row, order))
+
+    assert list(read_places()) == cards + [[]] * (-len(cards) % 4)
+    pages = [read_entries(svg) for svg in pictures_in("set/answers.html")]
+    assert pages == [entries[at : at + 40] for at in range(0, len(entries), 40)]
+
+
+def seconds_for(*options):
+    start = time.monotonic()
+    make_class(*options)
+    return time.monotonic() - start
+
+
+check(1, easy=60, medium=45, hard=15)
+check(2**63 - 1000, easy=21, medium=17, hard=3)
+check(2**63 - 1, hard=1)
+
+Path("used.txt").write_text("".join(f"hard {number}\n" for number in range(1, 2001)))
+added = seconds_for("--hard", 1, "-n", 1, "--used", "used.txt") - seconds_for("--hard", 1, "-n", 1)
+assert added < 5, f"2,000 used cards added {added:.1f} s"
