@@ -1,0 +1,74 @@
+#!/usr/bin/env python3
+"""Prints class sets from Chromium, and measures the answer sheet as it's drawn there."""
+import itertools
+import json
+import os
+import re
+import shutil
+import subprocess
+import sys
+from pathlib import Path
+
+from pages import make_class
+
+# Each step of a hint crosses out a bean, and a hard card has 20 to cross out.
+LONGEST_HINT = ", ".join(["5"] * 20)
+
+# Replaces the page with the boxes around each picture's words and beans, in its own units. A bean's
+# box is its outline's, since a browser counts the stripes that are clipped off.
+MEASURE = """<script>
+for (const bean of document.querySelectorAll("svg > g use")) bean.setAttribute("href", "#outline");
+document.body.textContent = JSON.stringify([...document.querySelectorAll("svg")].map(svg => {
+  const page = svg.getBoundingClientRect(), scale = 840 / page.width;
+  return [...svg.querySelectorAll("text, svg > g use")].map(part => {
+    const box = part.getBoundingClientRect();
+    return [box.left - page.x, box.top - page.y, box.right - page.x, box.bottom - page.y]
+      .map(side => side * scale);
+  });
+}));
+</script>"""
+
+
+def browse(path, option):
+    # Chromium's own sandbox can't start in every container, and it only opens our own pages.
+    command = ["chromium", "--headless", "--no-sandbox", "--user-data-dir=profile", option]
+    address = Path(path).resolve().as_uri()
+    return subprocess.run([*command, address], capture_output=True, check=True, timeout=120).stdout
+
+
+def check_printing(path, page_count):
+    Path("printed.pdf").unlink(missing_ok=True)
+    browse(path, "--print-to-pdf=printed.pdf")
+    sizes = re.findall(rb"/MediaBox \[0 0 (\S+) (\S+)\]", Path("printed.pdf").read_bytes())
+    in_mm = [tuple(round(float(points) / 72 * 25.4) for points in size) for size in sizes]
+    assert in_mm == [(210, 297)] * page_count, (path, in_mm)
+
+
+def check_spacing(entry_count):
+    html = Path("set/answers.html").read_text("utf-8")
+    html, hint_count = re.subn(r">\d(, \d)+<", f">{LONGEST_HINT}<", html)
+    assert hint_count == entry_count
+    Path("measured.html").write_text(html + MEASURE, "utf-8")
+    pages = json.loads(re.search(rb"<body>(.*)</body>", browse("measured.html", "--dump-dom"))[1])
+    assert sum(map(len, pages)) > 5 * entry_count
+
+    for boxes in pages:
+        # A printer can't reach the outer 5 mm.
+        for left, top, right, bottom in boxes:
+            assert 20 < left < right < 820 and 20 < top < bottom < 1168, (left, top, right, bottom)
+        for a, b in itertools.combinations(boxes, 2):
+            assert a[2] <= b[0] or b[2] <= a[0] or a[3] <= b[1] or b[3] <= a[1], (a, b)
+
+
+if not shutil.which("chromium"):
+    Path(os.environ["SKIP_FILE"]).write_text("Chromium isn't installed")
+    sys.exit()
+
+make_class("--easy", 60, "--medium", 60, "-n", 1)
+check_printing("set/cards.html", 30)
+check_printing("set/answers.html", 3)
+
+make_class("--easy", 20, "--medium", 18, "--hard", 3, "-n", 2**63 - 1000)
+check_printing("set/cards.html", 11)
+check_printing("set/answers.html", 2)
+check_spacing(41)
