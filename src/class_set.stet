@@ -21,29 +21,107 @@ fn Counts.at(self, level: Level) -> Size {
 }
 
 pub fn make(counts: Counts, first: Number, used: [CardName]) -> List<Card> {
+  // No pupil can copy from another, or from a card that was handed out before.
+  claim if succeeds { result.all_distinct(card => card.puzzle.hidden) }
+  claim if succeeds {
+    every card in result { not hides(used, card.puzzle.hidden) }
+  }
+
+  // So `card` and `key` can make any of them again.
+  claim if succeeds {
+    every card in result { card == maker.make(card.puzzle.level, card.number) }
+  }
+
+  claim if succeeds { result.size == counts.easy + counts.medium + counts.hard }
+  claim if succeeds {
+    spec names = choose(counts, first, used)
+    every at, card in result {
+      card.puzzle.level == names[at].level and card.number == names[at].number
+    }
+  }
+
   choose(counts, first, used).map(name => maker.make(name.level, name.number))
 }
 
 fn choose(counts: Counts, first: Number, used: [CardName]) -> List<CardName> {
+  claim if succeeds { result.size == counts.easy + counts.medium + counts.hard }
+  claim if succeeds {
+    every at, name in result { name.level == counts.level_at(at) }
+  }
+
+  claim if succeeds { skips_just_repeats(result, first, used) }
+
   var taken = Set.of(used.map(name => name.row())), chosen = List<CardName>()
-  for level in Level.all {
+  for done, level in Level.all {
+    invariant chosen.size == Level.all[..done].sum(each => counts.at(each))
+    invariant every at, name in chosen { name.level == counts.level_at(at) }
+    invariant every row: Row { taken.has(row) == (hides(used, row) or hides(chosen, row)) }
+    invariant skips_just_repeats(chosen, first, used)
+
     // Without this, the search for a free row could go on to the largest number.
     rows_left = maker.rows_to_hide(level).count(row => not taken.has(row))
     if rows_left < counts.at(level) { fail TooFewRows { level, rows_left } }
 
     var number = first
-    for _ in 0..counts.at(level) {
+    spec start = chosen.size
+    for added in 0..counts.at(level) {
+      invariant chosen.size == start + added
+      invariant every at, name in chosen { name.level == counts.level_at(at) }
+      invariant every row: Row { taken.has(row) == (hides(used, row) or hides(chosen, row)) }
+      invariant skips_just_repeats(chosen, first, used)
+      invariant number >= first
+        and every passed in first..number { taken.has(hidden_row(level, passed)) }
+
       number = next_free(level, number, taken)
-      taken.add(hidden_row(level, number))
-      chosen.push(CardName { level, number })
+      name = CardName { level, number }
+      proof one_more_card(chosen, name, first, used)
+      taken.add(name.row())
+      chosen.push(name)
     }
   }
 
   chosen
 }
 
+spec fn Counts.level_at(self, at: Int) -> Level {
+  if at < @easy { :easy } else if at < @easy + @medium { :medium } else { :hard }
+}
+
+spec fn hides(names: [CardName], row: Row) -> Bool {
+  any name in names { name.row() == row }
+}
+
+spec fn skips_just_repeats(chosen: [CardName], first: Number, used: [CardName]) -> Bool {
+  every at, name in chosen { is_first_free(name, first, used, chosen[..at]) }
+}
+
+// Counting up from `first`, this is the first card of its level whose row isn't used or chosen.
+spec fn is_first_free(name: CardName, first: Number, used: [CardName], chosen: [CardName]) -> Bool {
+  name.number >= first
+    and not hides(used, name.row())
+    and not hides(chosen, name.row())
+    and every passed in first..name.number {
+      hides(used, hidden_row(name.level, passed)) or hides(chosen, hidden_row(name.level, passed))
+    }
+}
+
+proof fn one_more_card(chosen: [CardName], name: CardName, first: Number, used: [CardName]) {
+  require skips_just_repeats(chosen, first, used), is_first_free(name, first, used, chosen)
+  claim skips_just_repeats(chosen + [name], first, used)
+  claim every row: Row {
+    hides(chosen + [name], row) == (hides(chosen, row) or name.row() == row)
+  }
+
+  prove every at in 0..=chosen.size { identical((chosen + [name])[..at], chosen[..at]) }
+}
+
 // The first number from `start` on whose row isn't taken.
 fn next_free(level: Level, start: Number, taken: Set<Row>) -> Number {
+  claim if succeeds { result >= start and not taken.has(hidden_row(level, result)) }
+  claim if succeeds {
+    every passed in start..result { taken.has(hidden_row(level, passed)) }
+  }
+
   var number = start
   while taken.has(hidden_row(level, number)) {
     number = number.checked_add(1) else fail OutOfNumbers {}
