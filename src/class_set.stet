@@ -111,8 +111,6 @@ proof fn one_more_card(chosen: [CardName], name: CardName, first: Number, used: 
   claim every row: Row {
     hides(chosen + [name], row) == (hides(chosen, row) or name.row() == row)
   }
-
-  prove every at in 0..=chosen.size { identical((chosen + [name])[..at], chosen[..at]) }
 }
 
 // The first number from `start` on whose row isn't taken.
