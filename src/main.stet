@@ -145,9 +145,9 @@ fn main() -> u8 {
       UsedFileInTheWay(_) => io.report(2, "beans: saving the set would replace the used file")
       WrongLine(wrong) =>
         io.report(1, "beans: line {wrong.line_number} of the used file isn't a level and a number")
-      TooFewRows(short) => io.report(
+      TooFewRows(few) => io.report(
         1,
-        "beans: too few rows are left: {short.level.name} can give only {short.rows_left} more",
+        "beans: too few rows are left: {few.level.name} can still give {few.rows_left}",
       )
     }
   }

@@ -234,7 +234,7 @@ test "a class set with too few rows left says how many cards the level could giv
   with_tool(() => {
     write_file("used.txt", "easy 1\neasy 7\neasy 2\n")
     expect refusal("--easy 59 --number 1 --used used.txt", 1)
-      == "beans: too few rows are left: easy can give only 58 more\n"
+      == "beans: too few rows are left: easy can still give 58\n"
   })
 }
 
