@@ -9,19 +9,26 @@ the answer, and which beans and rows can be ruled out after each clue. Both work
 
 Build it with `stet build`, which writes tmp/main. Then:
 
+    tmp/main class tmp/week1 --easy 20 --medium 8 --hard 4 > tmp/used.txt
+    tmp/main class tmp/week2 --easy 20 --medium 12 --used tmp/used.txt >> tmp/used.txt
     tmp/main pack tmp/class --level easy --sheets 3
     tmp/main card --level hard --number 7 --out tmp/card.svg
     tmp/main key --level hard --number 7 > tmp/key.svg
 
-`pack` saves A4 sheets of four cards to cut apart, and a key for each card. Open them in a browser
-to print them. Without `--number`, `card` and `pack` pick one at random. Each card shows its level
-and number, which are all that `key` needs.
+`class` makes 1 to 120 cards that all hide different rows. It saves `cards.html`, with four cards to
+an A4 page, and `answers.html`, with 40 answers and hints to a page. Then it lists the cards, as in
+`easy 1: striped spotted black`. `--used` names a file of such lines, or of just `hard 24`, and the
+new set avoids those cards' rows too. If a level has too few rows left, it says how many.
 
-| Level | Cups | Kinds of bean | Clues |
-|-|-|-|-|
-| easy | 3 | 4 | 3 |
-| medium (the default) | 4 | 4 | 4 |
-| hard | 4 | 6 | 5 |
+`pack` saves A4 sheets of four cards to cut apart, and a key for each card. Its cards may repeat a
+row. Open either command's files in a browser to print them. Without `--number`, `class`, `card`
+and `pack` pick one at random. Each card shows its level and number, which are all that `key` needs.
+
+| Level | Cups | Kinds of bean | Clues | Rows to hide |
+|-|-|-|-|-|
+| easy | 3 | 4 | 3 | 60 |
+| medium (the default) | 4 | 4 | 4 | 252 |
+| hard | 4 | 6 | 5 | 1,290, which include medium's |
 
 ## How guesses are chosen
 
@@ -44,6 +51,11 @@ and number, which are all that `key` needs.
   when it was possible before this clue, and a cup has a sentence just when it has a new cross.
 - Following the hint's order leaves the hidden row and no other, for a pupil who crosses out all
   that each clue rules out, given the beans that are left.
+- No two cards in a class set hide the same row, and none hides the row of a used card. Reading the
+  used cards from their file is only tested.
+- A class set has the counts that were asked for: easy, then medium, then hard. Each level counts up
+  from the first number, and passes over a card just when its row is already chosen or used. Each
+  card is the one that its level and number give. When a set is refused is only tested.
 
 **Checked on every card as it's made,** by checks that are proved to pass no card that breaks these:
 - Exactly one row fits all the clues, and it's the hidden row.
@@ -54,15 +66,22 @@ and number, which are all that `key` needs.
 - The card can be solved one clue at a time.
 
 **Only tested:** that the search finds a card, that the levels have the sizes in the table, that each
-clue lets a pupil cross out a bean, the commands and saving, and the wording and drawing. Four
+clue lets a pupil cross out a bean, the commands and saving, and the wording and drawing. Six
 scripts, which need Python 3, read the finished pictures:
 - test/read_back.py solves 183 cards afresh. It checks each key's answer, counts, crosses, sentences,
   rows, bars and legend, and follows its printed hint to the answer. It also reads each card's
   instructions, and the numbers on its clues and columns.
 - test/no_giveaway.py checks that a card doesn't show its answer. Apart from their numbers, guesses
-  and scores, 32 cards of each level are the same byte for byte, and so are their sheets.
+  and scores, 32 cards of each level are the same byte for byte, and so are their sheets,
+  whether in a pack or in `cards.html`.
 - test/printed_cards.py checks that 1,980 cards, 360 of them hard, still have the clues and answers
   that they were first printed with.
 - test/on_paper.py checks the paper sizes, and that each kind of bean keeps its pattern.
+- test/class_set.py compares the list, cards and answer sheet of three class sets, one of 120 cards,
+  with what `card` and `key` give. It also times a file of 2,000 used cards.
+- test/in_browser.py prints two class sets from Chromium, and counts their A4 pages. It checks that
+  no words or beans overlap on an answer sheet with the longest numbers and hints. It's skipped if
+  Chromium isn't installed.
 
-No test renders the pictures, so none would see words that overlap, or a bean too small to read.
+No test measures a rendered card or key, so none would see words that overlap there, or a bean too
+small to read. No other browser has been tried.
