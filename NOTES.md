@@ -1,12 +1,14 @@
 # Notes
 
 ## Open questions about the spec
-- What if `--used` names the very `cards.html` or `answers.html` that a class set would replace? Here "the file is never changed" wins: nothing is saved, and the exit code is 2.
-- Is a line of the used file with nothing before its colon blank? Here it's refused, since it may be a card that has lost its name.
+- May a head start make a clue needless? On about a third of cards the preferred bean would, though the card says "You'll need every clue!". Here rule 2 wins, and the next wrong bean that keeps it is crossed out.
+- What if every wrong bean would make a clue needless? Here that rare card gets no head start: no cross, no new words, and nothing added to its line in the list.
+- Does a head start count towards "too much" in rule 5? Here it doesn't, since that's measured alone and in the printed order. So beside the cross, a clue may rule out more than nine in ten of the rows left.
+- Should the order of preference be harder to spot? A pupil who knows it can take a crossed-out black bean in cup 1 as a sign that cup 1 is plain, and will often be right. The ticket's examples ask for that, so rule 7 is taken to allow it.
 
 ## Rules that must always hold
 1. Exactly one row fits all the clues on a card, and it's the hidden row.
-2. Every clue is needed: drop any one, and another row fits too.
+2. Every clue is needed: drop any one, and another row fits too. With a head start, that row doesn't have the crossed-out bean.
 3. A score is true, and counts no bean twice, even when kinds repeat.
 4. The hidden row is never one of the guesses.
 5. No clue gives away too much, alone or after the clues above it.
@@ -17,6 +19,9 @@
 10. No two cards in a class set hide the same row, and none hides a used card's row, of any level.
 11. Each card in a class set is the one that `card` and `key` give for its level and number, and the list and the answer sheet give its true answer.
 12. The used file is never changed.
+13. A head start's bean is never the one hidden under that cup.
+14. A level and a number always give the same head start, from `card` or `class`.
+15. The list names just the bean that's crossed out on the card.
 
 ## Other rules
 - The key lists whole rows when there are 18 or fewer, and otherwise shows their share as a bar.
@@ -27,5 +32,7 @@
 - A class set is `answers.html`, with 40 cards to a page, and `cards.html`, with four. They're saved in that order, and only then is the list printed. If the second save fails, an older `cards.html` stays beside the new answers.
 - A line of the used file is a level in lower case and a number in digits. A colon and all after it are ignored, as are blank lines, extra spaces or tabs, Windows line ends and a byte-order mark.
 - A class set that's refused saves nothing and makes no folder. The first fault is reported: in the command line, then in the used file, then level by level, where too few rows comes before running out of numbers.
+- `--head-start`, which only `card` and `class` take, crosses out the first wrong bean that leaves every clue needed: cups from the left, and within a cup plain, black, striped, spotted, half, starred.
+- The key and the answer sheet don't show a head start, so a step of the hint may cross out only the bean that's crossed out already.
 - Saving replaces a file of the same name.
 - The exit code is 2 for a wrong command line or running past the largest card number. It's 1 if a file can't be saved, the used file can't be read or has a wrong line, or a level has too few rows left. It's 101 if a pack or a class set was saved but its closing line or list can't be printed, and 141 for a closed pipe.
