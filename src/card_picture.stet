@@ -2,6 +2,7 @@
 import markup
 import ./clues { Clue }
 import ./drawing { Paper, group, label }
+import ./head_starts { HeadStart }
 import ./levels { Level }
 import ./maker { Card }
 
@@ -17,7 +18,8 @@ const misplaced_column = 334
 const table_height = 230
 
 pub fn draw(card: Card) -> Text {
-  drawing.document(:a6, card.title(), face(card.title(), card.puzzle.level, card.puzzle.clues))
+  drawn = face(card.title(), card.puzzle.level, card.puzzle.clues, card.head_start)
+  drawing.document(:a6, card.title(), drawn)
 }
 
 // A web page with as many sheets as the cards need.
@@ -31,7 +33,7 @@ pub fn draw_sheet(cards: [Card]) -> Text {
 
   var parts = List<Html>()
   for at, card in cards {
-    drawn = face(card.title(), card.puzzle.level, card.puzzle.clues)
+    drawn = face(card.title(), card.puzzle.level, card.puzzle.clues, card.head_start)
     parts.push(group(at % 2 * Paper.a6.width, at / 2 * Paper.a6.height, drawn))
   }
 
@@ -41,7 +43,7 @@ pub fn draw_sheet(cards: [Card]) -> Text {
 }
 
 // This isn't given the hidden row, so it can't show it.
-fn face(title: Str, level: Level, given: [Clue]) -> List<Html> {
+fn face(title: Str, level: Level, given: [Clue], head_start: HeadStart?) -> List<Html> {
   [
     label(center, 46, 25, "Beans Under the Cups", :middle, bold: true),
     label(center, 64, 12, "{title} · You'll need every clue!", :middle),
@@ -54,17 +56,21 @@ fn face(title: Str, level: Level, given: [Clue]) -> List<Html> {
     ),
     label(center, 102, 12, "These guesses are wrong. No bean counts twice in a score.", :middle),
     group(margin, 150, clue_table(level, given)),
-    label(
-      center,
-      398,
-      13,
-      "Cross out beans until each cup has just one left.",
-      :middle,
-      bold: true,
-    ),
-    drawing.cups(center, 410, level, (_, _) => :possible),
+    cup_instructions(head_start),
+    drawing.cups(center, 410, level, (cup, kind) => {
+      if head_start == (HeadStart { cup, kind }) { :just_ruled_out } else { :possible }
+    }),
     drawing.legend(center, 546, level),
   ]
+}
+
+// With a head start, the first line moves up to make room for a second.
+fn cup_instructions(head_start: HeadStart?) -> Html {
+  task = "Cross out beans until each cup has just one left."
+  if head_start is none { return label(center, 398, 13, task, :middle, bold: true) }
+
+  first_line = label(center, 389, 13, task, :middle, bold: true)
+  "{first_line}{label(center, 404, 12, "One is crossed out for you.", :middle)}"
 }
 
 fn clue_table(level: Level, given: [Clue]) -> List<Html> {

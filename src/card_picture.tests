@@ -12,3 +12,13 @@ test "a sheet with spare places still has both cutting lines" {
   expect sheet.count("Easy card") == 1
   expect sheet.contains("M420 0V1188M0 594H840")
 }
+
+test "a card has one cross, and says so, just when it has a head start" {
+  plain = maker.make(:easy, 1)
+  (card, count) =
+    each((plain, 0), (plain.with_head_start(), 1), (maker.make(:easy, 10_785).with_head_start(), 0))
+  for svg in [draw(card), draw_sheet([card])] {
+    expect svg.count("href=\"#cross\"") == count
+    expect svg.count(">One is crossed out for you.<") == count
+  }
+}

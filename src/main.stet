@@ -22,6 +22,7 @@ type Command =
 data CardOptions {
   level: Level = :medium,  // how hard the card is
   number: Number?,         // which card to draw, or else one at random
+  head_start: Bool,        // cross out one bean for the pupil
   out: cli.File?,          // save it here, and don't print it
 }
 
@@ -68,6 +69,10 @@ ClassOptions is cli.Cli { number as "-n --number" }
 type UsedFileInTheWay {}
 
 fn random_number() -> Number { 1 + Random.below(max_random_number) }
+
+fn for_pupil(card: Card, wants_head_start: Bool) -> Card {
+  if wants_head_start { card.with_head_start() } else { card }
+}
 
 fn deliver(svg: Str, out: cli.File?) { io.save_or_print(out?.path(), add => add(svg)) }
 
@@ -125,7 +130,7 @@ fn run(command: Command) {
   match command {
     :card(options) => {
       card = maker.make(options.level, options.number else random_number())
-      deliver(card_picture.draw(card), options.out)
+      deliver(card_picture.draw(for_pupil(card, options.head_start)), options.out)
     }
     :key(options) => {
       card = maker.make(options.level, options.number)

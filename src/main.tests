@@ -12,6 +12,24 @@ test "a card is printed, or saved" with scenarios {
   })
 }
 
+test "a card with a head start is printed, or saved" with scenarios {
+  with_tool(() => {
+    svg = card_picture.draw(maker.make(:hard, 2).with_head_start())
+    expect run_command("card --level hard --number 2 --head-start --out card.svg")
+      == CommandResult {}
+    expect read_file("card.svg") == svg
+    expect run_command("card --head-start -l hard -n 2") == CommandResult { stdout: svg }
+  })
+}
+
+test "keys and packs take no head start" with scenarios {
+  command = each("key", "pack sheets")
+  with_tool(() => {
+    refused = run_command("{command} --level easy --number 1 --head-start")
+    expect refused.exit_code == 2 and refused.stdout == ""
+  })
+}
+
 test "a random card shows the number that makes it again" with scenarios {
   with_tool(() => {
     svg = run_command("card").stdout

@@ -3,6 +3,7 @@ import random
 import ./beans { Kind, Row, score }
 import ./choices { Choices, pencil_route }
 import ./clues { Clue, fits, fitting, one_more_clue }
+import ./head_starts { HeadStart }
 import ./levels { Level }
 import ./puzzles { Puzzle, leaves_enough, max_shrink, rows_left, scores_every_bean }
 
@@ -13,9 +14,13 @@ pub type Number = Int where it >= 1, "must be 1 or more"
 
 pub data OutOfNumbers {}
 
-pub data Card { number: Number, puzzle: Puzzle }
+pub data Card { number: Number, puzzle: Puzzle, head_start: HeadStart? = none }
 
 pub fn Card.title(self) -> Text { "{@puzzle.level.title} card {@number}" }
+
+pub fn Card.with_head_start(self) -> Card {
+  Card { ..self, head_start: head_starts.choose(@puzzle) }
+}
 
 // A level and a number always give the same card, so its key can be made later.
 pub fn make(level: Level, number: Number) -> Card {
