@@ -48,6 +48,7 @@ data ClassOptions {
   hard: CardCount = 0,    // how many hard cards
   number: Number?,        // the number that each level starts at, or else one at random
   used: cli.File?,        // cards whose rows to avoid, one to a line, as in "hard 24"
+  head_start: Bool,       // cross out one bean on each card
 } where 1 <= easy + medium + hard <= 120, "--easy, --medium and --hard must total 1 to 120"
 
 Command is cli.Cli
@@ -104,7 +105,8 @@ fn save_class(folder: Path, options: ClassOptions) {
   used_path = options.used?.path()
   used = if used_path is some(path) { used_file.parse(io.read(path)) } else { List<CardName>() }
   counts = Counts { easy: options.easy, medium: options.medium, hard: options.hard }
-  cards = class_set.make(counts, options.number else random_number(), used)
+  chosen = class_set.make(counts, options.number else random_number(), used)
+  cards = chosen.map(card => for_pupil(card, options.head_start))
 
   io.make_folders(folder)
   answers_path: Path = "{folder}/answers.html"
@@ -123,7 +125,9 @@ fn save_class(folder: Path, options: ClassOptions) {
 
 fn list_line(card: Card) -> Text {
   row = card.puzzle.hidden.map(kind => kind.name).join(" ")
-  "{card.puzzle.level.name} {card.number}: {row}"
+  line = "{card.puzzle.level.name} {card.number}: {row}"
+  start = card.head_start else return line
+  "{line} (cup {start.cup + 1} isn't {start.kind.name})"
 }
 
 fn run(command: Command) {

@@ -222,6 +222,69 @@ test "without a number, a class set's levels start at the same one" with scenari
   })
 }
 
+test "a class set's list names each head start" with scenarios {
+  with_tool(() => {
+    expect run_command("class set --easy 3 --number 1 --head-start") == listing([
+      "easy 1: striped spotted black (cup 1 isn't plain)",
+      "easy 2: plain black spotted (cup 1 isn't black)",
+      "easy 3: striped spotted plain (cup 1 isn't plain)",
+    ])
+    expect run_command("class set --head-start --easy 2 --medium 3 --hard 3 -n 152") == listing([
+      "easy 152: plain plain spotted (cup 1 isn't black)",
+      "easy 153: plain spotted striped (cup 1 isn't black)",
+      "medium 152: striped black striped striped (cup 1 isn't plain)",
+      "medium 153: spotted black black striped (cup 1 isn't plain)",
+      "medium 154: striped spotted black spotted (cup 1 isn't plain)",
+      "hard 152: starred half starred black (cup 1 isn't plain)",
+      "hard 153: striped black half starred (cup 1 isn't plain)",
+      "hard 154: plain plain half spotted (cup 1 isn't black)",
+    ])
+  })
+}
+
+test "a class set with head starts passes over a repeated row" with scenarios {
+  with_tool(() => {
+    expect run_command("class set --easy 2 --number 246 --head-start") == listing([
+      "easy 246: striped striped plain (cup 1 isn't plain)",
+      "easy 248: plain black black (cup 1 isn't black)",
+    ])
+  })
+}
+
+test "a list with head starts works as a used file" with scenarios {
+  with_tool(() => {
+    write_file(
+      "used.txt",
+      "easy 1: striped spotted black (cup 1 isn't plain)\neasy 2: plain black spotted (cup 1 isn't black)\n",
+    )
+    expect run_command("class set --easy 1 --number 7 --used used.txt --head-start")
+      == listing(["easy 8: spotted black plain (cup 1 isn't plain)"])
+    expect run_command("class set --easy 2 --number 1 --used used.txt")
+      == listing(["easy 3: striped spotted plain", "easy 4: black plain plain"])
+  })
+}
+
+test "a head start is another bean, or none, where the first would make a clue needless"
+    with scenarios {
+  with_tool(() => {
+    expect run_command("class set --easy 1 -n 231 --head-start")
+      == listing(["easy 231: black plain spotted (cup 2 isn't black)"])
+    expect run_command("class set --easy 1 -n 10785 --head-start")
+      == run_command("class set --easy 1 -n 10785")
+  })
+}
+
+test "head starts go on a class set's cards, and leave its answer sheet as it was" with scenarios {
+  with_tool(() => {
+    expect run_command("class set --easy 1 --medium 1 -n 13 --head-start").exit_code == 0
+
+    cards = [maker.make(:easy, 13), maker.make(:medium, 13)]
+    expect read_file("set/cards.html")
+      == card_picture.draw_sheets(cards.map(card => card.with_head_start()))
+    expect read_file("set/answers.html") == answer_sheet.draw(cards)
+  })
+}
+
 // Returns the message, once it has checked that nothing else came of the command.
 fn refusal(arguments: Str, exit_code: Int) -> Text {
   refused = run_command("class set {arguments}")
@@ -236,6 +299,7 @@ test "a class set with a wrong command line is refused" with scenarios {
   arguments = each(
     "",
     "--easy 0",
+    "--head-start",
     "--easy 40 --medium 41 --hard 40 --number 1",
     "--hard 121",
     "--easy -1 --medium 2",
