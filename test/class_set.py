@@ -6,16 +6,7 @@ import time
 from pathlib import Path
 
 from pages import KINDS, beans, make_class, pictures_in, run
-from pages import read_answer, read_legend, read_page
-
-
-def read_places():
-    """Yields what's in each place on each sheet, measured from that place's corner."""
-    for svg in pictures_in("set/cards.html"):
-        sheet = read_page(svg)
-        for place in range(4):
-            inside = [item for item in sheet if (item.y // 594, item.x // 420) == divmod(place, 2)]
-            yield [item._replace(y=item.y % 594, x=item.x % 420) for item in inside]
+from pages import read_answer, read_legend, read_page, read_places
 
 
 def read_entries(svg):

@@ -1,5 +1,5 @@
 #!/usr/bin/env python3
-"""Prints class sets from Chromium, and measures the answer sheet as it's drawn there."""
+"""Prints class sets from Chromium, and measures answer sheets and head starts there."""
 import itertools
 import json
 import os
@@ -9,7 +9,7 @@ import subprocess
 import sys
 from pathlib import Path
 
-from pages import make_class
+from pages import make_class, run
 
 # Each step of a hint crosses out a bean, and a hard card has 20 to cross out.
 LONGEST_HINT = ", ".join(["5"] * 20)
@@ -28,6 +28,15 @@ document.body.textContent = JSON.stringify([...document.querySelectorAll("svg")]
 }));
 </script>"""
 
+# Replaces the page with each card's words, shapes and panels, and the box around each.
+MEASURE_CARDS = """<script>
+document.body.textContent = JSON.stringify(
+  [...document.querySelectorAll("svg > g :is(text, use, rect)")].map(part => {
+    const box = part.getBoundingClientRect();
+    return [part.textContent, [box.left, box.top, box.right, box.bottom]];
+  }));
+</script>"""
+
 
 def browse(path, option):
     # Chromium's own sandbox can't start in every container, and it only opens our own pages.
@@ -44,12 +53,20 @@ def check_printing(path, page_count):
     assert in_mm == [(210, 297)] * page_count, (path, in_mm)
 
 
+def measure(html):
+    Path("measured.html").write_text(html, "utf-8")
+    return json.loads(re.search(rb"<body>(.*)</body>", browse("measured.html", "--dump-dom"))[1])
+
+
+def are_apart(a, b):
+    return a[2] <= b[0] or b[2] <= a[0] or a[3] <= b[1] or b[3] <= a[1]
+
+
 def check_spacing(entry_count):
     html = Path("set/answers.html").read_text("utf-8")
     html, hint_count = re.subn(r">\d(, \d)+<", f">{LONGEST_HINT}<", html)
     assert hint_count == entry_count
-    Path("measured.html").write_text(html + MEASURE, "utf-8")
-    pages = json.loads(re.search(rb"<body>(.*)</body>", browse("measured.html", "--dump-dom"))[1])
+    pages = measure(html + MEASURE)
     assert sum(map(len, pages)) > 5 * entry_count
 
     for boxes in pages:
@@ -57,7 +74,16 @@ def check_spacing(entry_count):
         for left, top, right, bottom in boxes:
             assert 20 < left < right < 820 and 20 < top < bottom < 1168, (left, top, right, bottom)
         for a, b in itertools.combinations(boxes, 2):
-            assert a[2] <= b[0] or b[2] <= a[0] or a[3] <= b[1] or b[3] <= a[1], (a, b)
+            assert are_apart(a, b), (a, b)
+
+
+def check_head_start_words(card_count):
+    """The new words overlap nothing, and nor does the line that moved up for them."""
+    parts = measure(Path("set/cards.html").read_text("utf-8") + MEASURE_CARDS)
+    lines = [part for part in parts if part[0].startswith(("One is crossed out", "Cross out"))]
+    assert len(lines) == 2 * card_count
+    for line, other in itertools.product(lines, parts):
+        assert line is other or are_apart(line[1], other[1]), (line, other)
 
 
 if not shutil.which("chromium"):
@@ -72,3 +98,7 @@ make_class("--easy", 20, "--medium", 18, "--hard", 3, "-n", 2**63 - 1000)
 check_printing("set/cards.html", 11)
 check_printing("set/answers.html", 2)
 check_spacing(41)
+
+run("class", "set", "--easy", 2, "--medium", 2, "--hard", 2, "-n", 1, "--head-start")
+check_printing("set/cards.html", 2)
+check_head_start_words(6)

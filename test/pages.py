@@ -1,4 +1,5 @@
 """Runs the built program, and reads its pictures by where things are on the page."""
+import itertools
 import os
 import re
 import subprocess
@@ -15,6 +16,18 @@ Item = namedtuple("Item", "y x shape words opacity width", defaults=[0])
 
 def run(*arguments):
     return subprocess.check_output([os.environ["PROGRAM"], *map(str, arguments)])
+
+
+def score(guess, hidden):
+    placed = sum(a == b for a, b in zip(guess, hidden))
+    pairs = sum(min(guess.count(kind), hidden.count(kind)) for kind in set(guess))
+    return placed, pairs - placed
+
+
+def solve(level, clues):
+    cups, kinds, _ = LEVELS[level]
+    rows = itertools.product(KINDS[:kinds], repeat=cups)
+    return [row for row in rows if all(score(guess, row) == marks for guess, marks in clues)]
 
 
 def walk(element, x=0, y=0, opacity=1):
@@ -96,6 +109,15 @@ def pictures_in(path):
     pictures = re.findall(r"<svg .*?</svg>\n", body, re.S)
     assert "".join(pictures) == body
     return pictures
+
+
+def read_places():
+    """Yields what's in each place on each sheet, measured from that place's corner."""
+    for svg in pictures_in("set/cards.html"):
+        sheet = read_page(svg)
+        for place in range(4):
+            inside = [item for item in sheet if (item.y // 594, item.x // 420) == divmod(place, 2)]
+            yield [item._replace(y=item.y % 594, x=item.x % 420) for item in inside]
 
 
 def make_class(*options):

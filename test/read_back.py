@@ -3,7 +3,7 @@
 import itertools
 import re
 
-from pages import KINDS, LEVELS, beans, run
+from pages import KINDS, LEVELS, beans, run, score, solve
 from pages import read_answer, read_clues, read_cups, read_legend, read_pack, read_page
 
 # A pupil who is told other rules won't find the key's answer.
@@ -12,18 +12,6 @@ INSTRUCTIONS = [
     "These guesses are wrong. No bean counts twice in a score.",
     "Cross out beans until each cup has just one left.",
 ]
-
-
-def score(guess, hidden):
-    placed = sum(a == b for a, b in zip(guess, hidden))
-    pairs = sum(min(guess.count(kind), hidden.count(kind)) for kind in set(guess))
-    return placed, pairs - placed
-
-
-def solve(level, clues):
-    cups, kinds, _ = LEVELS[level]
-    rows = itertools.product(KINDS[:kinds], repeat=cups)
-    return [row for row in rows if all(score(guess, row) == marks for guess, marks in clues)]
 
 
 def kinds_by_cup(rows):
