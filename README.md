@@ -11,6 +11,7 @@ Build it with `stet build`, which writes tmp/main. Then:
 
     tmp/main class tmp/week1 --easy 20 --medium 8 --hard 4 > tmp/used.txt
     tmp/main class tmp/week2 --easy 20 --medium 12 --used tmp/used.txt >> tmp/used.txt
+    tmp/main class tmp/first --easy 12 --head-start
     tmp/main pack tmp/class --level easy --sheets 3
     tmp/main card --level hard --number 7 --out tmp/card.svg
     tmp/main key --level hard --number 7 > tmp/key.svg
@@ -19,6 +20,12 @@ Build it with `stet build`, which writes tmp/main. Then:
 an A4 page, and `answers.html`, with 40 answers and hints to a page. Then it lists the cards, as in
 `easy 1: striped spotted black`. `--used` names a file of such lines, or of just `hard 24`, and the
 new set avoids those cards' rows too. If a level has too few rows left, it says how many.
+
+`--head-start`, for `class` or `card`, crosses out one wrong bean in each card's cups, to show a new
+pupil how. The list names it, as in `easy 1: striped spotted black (cup 1 isn't plain)`. It's the
+first wrong bean that leaves every clue needed: cups from the left, and kinds in the legend's order.
+A rare card has no such bean, and is printed without a head start. Easy 10785 is one, and there are
+eight among the first 99,999 easy cards.
 
 `pack` saves A4 sheets of four cards to cut apart, and a key for each card. Its cards may repeat a
 row. Open either command's files in a browser to print them. Without `--number`, `class`, `card`
@@ -39,6 +46,8 @@ and `pack` pick one at random. Each card shows its level and number, which are a
 - A card can be solved by looking at one clue at a time, beside the beans that aren't crossed out.
   The key gives an order that works, as a hint.
 
+These are measured without any head start, which doesn't change the guesses.
+
 ## What's proved, and what's tested
 
 **Proved,** of what's worked out before anything is drawn:
@@ -56,6 +65,9 @@ and `pack` pick one at random. Each card shows its level and number, which are a
 - A class set has the counts that were asked for: easy, then medium, then hard. Each level counts up
   from the first number, and passes over a card just when its row is already chosen or used. Each
   card is the one that its level and number give. When a set is refused is only tested.
+- A head start is one of the beans in the cups, and never the one hidden under that cup. With it,
+  dropping any clue still lets another row fit. It's the first such bean, and there's none only if
+  no bean would do. That the card and the list show that bean is only tested.
 
 **Checked on every card as it's made,** by checks that are proved to pass no card that breaks these:
 - Exactly one row fits all the clues, and it's the hidden row.
@@ -66,7 +78,7 @@ and `pack` pick one at random. Each card shows its level and number, which are a
 - The card can be solved one clue at a time.
 
 **Only tested:** that the search finds a card, that the levels have the sizes in the table, that each
-clue lets a pupil cross out a bean, the commands and saving, and the wording and drawing. Six
+clue lets a pupil cross out a bean, the commands and saving, and the wording and drawing. Seven
 scripts, which need Python 3, read the finished pictures:
 - test/read_back.py solves 183 cards afresh. It checks each key's answer, counts, crosses, sentences,
   rows, bars and legend, and follows its printed hint to the answer. It also reads each card's
@@ -79,9 +91,12 @@ scripts, which need Python 3, read the finished pictures:
 - test/on_paper.py checks the paper sizes, and that each kind of bean keeps its pattern.
 - test/class_set.py compares the list, cards and answer sheet of three class sets, one of 120 cards,
   with what `card` and `key` give. It also times a file of 2,000 used cards.
-- test/in_browser.py prints two class sets from Chromium, and counts their A4 pages. It checks that
-  no words or beans overlap on an answer sheet with the longest numbers and hints. It's skipped if
-  Chromium isn't installed.
+- test/head_start.py solves 126 cards with head starts afresh, and compares each cross with the list
+  and with what `card` gives. Apart from the crosses and the words above the cups, the set's files
+  are byte for byte those made without the option.
+- test/in_browser.py prints three class sets from Chromium, and counts their A4 pages. It checks
+  that no words or beans overlap on an answer sheet with the longest numbers and hints, and that a
+  head start's words overlap nothing. It's skipped if Chromium isn't installed.
 
-No test measures a rendered card or key, so none would see words that overlap there, or a bean too
-small to read. No other browser has been tried.
+No test measures the rest of a rendered card, or a key, so none would see words that overlap there,
+or a bean too small to read. No other browser has been tried.
