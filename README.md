@@ -50,26 +50,28 @@ These are measured without any head start, which doesn't change the guesses.
 
 ## What's proved, and what's tested
 
-**Proved,** of what's worked out before anything is drawn:
+**Proved,** of what's worked out before anything is drawn or printed:
 - A score is true, and counts no bean twice, however kinds repeat.
-- A card has the level and number that the search was asked for, and that level's count of clues.
-  Each clue rules out at least half of the rows that are left. The hidden row isn't all of one kind.
-- The rows for each step of the key are just those that fit the clues so far, each listed once, and
-  they include the hidden row.
-- A bean is ruled out of a cup just when none of those rows has it there. Its cross is new just
-  when it was possible before this clue, and a cup has a sentence just when it has a new cross.
-- Following the hint's order leaves the hidden row and no other, for a pupil who crosses out all
-  that each clue rules out, given the beans that are left.
-- No two cards in a class set hide the same row, and none hides the row of a used card. Reading the
-  used cards from their file is only tested.
+- A card has the level and number that were asked for, and that level's count of clues. Each clue
+  rules out at least half of the rows that are left. The hidden row isn't all of one kind.
+- After each clue, the key's rows are just those that fit the clues so far. They include the hidden
+  row, and none is counted twice.
+- The key crosses a bean out of a cup just when none of those rows has it there. The cross is bold
+  just when the bean was still possible before that clue. A cup gets a sentence just when it has a
+  bold cross. Which beans the sentence names is only tested.
+- The hint leads to the hidden row and no other, if at each step the pupil crosses out every bean
+  that the clue rules out, given the beans that are left.
+- No two cards in a class set hide the same row, and none hides the row of a card that was read
+  from the used file. Reading that file is only tested, and REVIEWS.md shows how a card can be missed.
 - A class set has the counts that were asked for: easy, then medium, then hard. Each level counts up
   from the first number, and passes over a card just when its row is already chosen or used. Each
-  card is the one that its level and number give. When a set is refused is only tested.
-- A head start is one of the beans in the cups, and never the one hidden under that cup. With it,
-  dropping any clue still lets another row fit. It's the first such bean, and there's none only if
-  no bean would do. That the card and the list show that bean is only tested.
+  card is the one that its level and number give. It's only tested that a set isn't wrongly refused.
+- A head start is never the bean that's hidden under its cup, and it leaves every clue needed. It's
+  the first such bean in the cups, and there's none only if no bean would do. It's only tested that
+  the card and the list show that bean, and that the card keeps its clues and answer.
 
-**Checked on every card as it's made,** by checks that are proved to pass no card that breaks these:
+**Checked on every card as it's made.** The search tries other guesses until these hold, and its
+checks are proved to catch any card that breaks one:
 - Exactly one row fits all the clues, and it's the hidden row.
 - Dropping any clue lets another row fit.
 - Each guess has a bean for every cup, and only the level's kinds.
@@ -77,9 +79,13 @@ These are measured without any head start, which doesn't change the guesses.
 - No clue rules out more than nine rows in ten, alone or after the clues above it.
 - The card can be solved one clue at a time.
 
+**A head start isn't counted** in the key, the hint, or the limits on what a clue rules out. With its
+bean crossed out, a clue may rule out under half of the rows or over nine in ten, and a step of the
+hint may cross out nothing.
+
 **Only tested:** that the search finds a card, that the levels have the sizes in the table, that each
-clue lets a pupil cross out a bean, the commands and saving, and the wording and drawing. Seven
-scripts, which need Python 3, read the finished pictures:
+clue adds a cross to the key, the commands and saving, and the wording and drawing. Seven scripts,
+which need Python 3, read the finished pictures:
 - test/read_back.py solves 183 cards afresh. It checks each key's answer, counts, crosses, sentences,
   rows, bars and legend, and follows its printed hint to the answer. It also reads each card's
   instructions, and the numbers on its clues and columns.
