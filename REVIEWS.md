@@ -55,3 +55,43 @@ These keep to the rules as they're written, but could hurt a teacher or a pupil.
    sets in one folder at once. The numbers on the cards would show the mismatch.
 7. **Should a byte-order mark be ignored after the first line?** Two used files that each begin with
    one, joined by `cat`, are refused at the second's first line, which looks right in an editor.
+
+## 2027-01-08, of 7a5487f
+
+No new bug. The code is as it was for the review above, and its bug with two `--used` files is still
+there. This review looked at packs, what the keys say, printing, and where the used file comes from.
+
+### What was tried
+- Read 19,200 cards and their keys back from packs, and solved each afresh: 8,000 easy, 8,000 medium
+  and 3,200 hard, with numbers around 2^31, 2^32, 2^53 and the largest. Every answer, score, count,
+  sentence, bold or faint cross, listed row and hint was right.
+- Made the first 99,999 easy cards, 10,000 medium and 2,000 hard with head starts. Only eight, all
+  easy, have none, as README.md says. Each took under half a second, and 120 hard ones 11 seconds.
+- Printed a card, keys, a pack's sheet and class sets to PDF from Chromium. Each sheet took one page,
+  and the sets, a pack's sheet and a key did on Letter paper too. The patterns survive on later pages.
+- Used cards from a slow pipe, a named pipe, a link, a file cut short and the set's own folder, and
+  lines like `easy 1-4` and `easy 1, 2`, which are refused. A hard or soft link that would have a
+  set replace the used file is refused too.
+- Used up medium's rows with hard cards. The count of rows left is one that medium can really give.
+- Killed a pack and interrupted a class set partway. No card was left without its key, and no file
+  was left half written. Also tried `-`, empty and non-UTF-8 paths, and oddly written numbers.
+
+### For the owner to decide
+These are beside the seven above.
+
+1. **Should the pages allow for a computer without Arial, Helvetica or Liberation Sans?** With only
+   DejaVu fonts, the legend's plain bean covers part of "answers" in the answer sheet's title. On a
+   card, "right place" and "wrong place" nearly join, and a line of the instructions comes within
+   3 mm of the paper's edge, where a printer may cut it off. The clues and answers are still clear.
+2. **Should `class` warn when its list is sent where it does harm?** Both of these exit with 0.
+   - `class w2 --easy 2 -n 1 --used u > u`, one `>` short of README.md's example, has the shell empty
+     `u` first. The record of earlier weeks is gone, and their cards are given out again. An empty
+     used file is allowed, so nothing is said.
+   - `class w1 --easy 2 > w1/cards.html`, written as one would for `key`, saves a good set in an
+     existing `w1`, but its list is lost, so those cards never reach the used file.
+3. **May two runs share a used file at once?** Each reads it before the other adds to it, so they can
+   repeat each other's rows without a word. Two runs of `class … --hard 3 -n 1 --used u >> u`, into
+   different folders, both gave hard 1 to 3.
+4. **Should a level be accepted as the card prints it?** A card says "Easy card 5", but
+   `key -l Easy -n 5` is refused, and so is `Easy 5` in a used file. There the message is "line 1 of
+   the used file isn't a level and a number", which doesn't point to the capital letter.
