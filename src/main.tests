@@ -201,6 +201,15 @@ test "a used card's row comes from its level and number, and counts for other le
   })
 }
 
+test "a class set avoids the cards in both of two used files" with scenarios {
+  with_tool(() => {
+    write_file("w1.txt", "easy 1: striped spotted black\neasy 2: plain black spotted\n")
+    write_file("w2.txt", "easy 3: striped spotted plain\neasy 4: black plain plain\n")
+    expect run_command("class set --easy 2 --number 1 --used w1.txt --used w2.txt")
+      == listing(["easy 5: black plain striped", "easy 6: spotted plain black"])
+  })
+}
+
 test "a class set saves its cards and answers, over any older ones" with scenarios {
   with_tool(() => {
     expect run_command("class new/set --easy 9").exit_code == 0
@@ -328,6 +337,16 @@ test "a class set names the first wrong line of its used file" with scenarios {
   })
 }
 
+test "a wrong line is named by its file, and its place in that file" with scenarios {
+  with_tool(() => {
+    write_file("w1.txt", "easy 1: striped spotted black\neasy 2: plain black spotted\n")
+    write_file("w2.txt", "easy 3\ntricky 4\n")
+    write_file("w3.txt", "easy\n")
+    expect refusal("--easy 2 --number 1 --used w1.txt --used w2.txt --used w3.txt", 1)
+      == "beans: line 2 of the used file \"w2.txt\" isn't a level and a number\n"
+  })
+}
+
 test "a class set whose used file is missing is refused" with scenarios {
   with_tool(() => {
     expect refusal("--easy 4 --used lost.txt", 1).contains("lost.txt")
@@ -344,6 +363,16 @@ test "a class set isn't saved over its used file" with scenarios {
     }
 
     expect read_file("set/{name}") == "easy 1\n" and read_file("set/{other}") is none
+  })
+}
+
+test "a class set isn't saved over the first of two used files" with scenarios {
+  with_tool(() => {
+    write_file("set/answers.html", "easy 1\n")
+    write_file("w2.txt", "easy 3: striped spotted plain\neasy 4: black plain plain\n")
+    refused = run_command("class set --easy 1 --number 1 --used set/answers.html --used w2.txt")
+    expect refused.exit_code == 2 and refused.stdout == ""
+    expect read_file("set/answers.html") == "easy 1\n"
   })
 }
 
