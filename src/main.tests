@@ -376,6 +376,57 @@ test "a class set isn't saved over the first of two used files" with scenarios {
   })
 }
 
+// These are few, so that files often name the cards that a set would begin with.
+type EarlyNumber = Int where 1 <= it <= 6
+type EarlyNumbers = List<EarlyNumber> where it.size <= 4
+type Flaw = missing | wrong_last_line | is_answers_page | is_cards_page
+data UsedFile { numbers: EarlyNumbers, flaw: Flaw? }
+type UsedFiles = List<UsedFile> where it.size <= 4
+
+test "every used file counts, none is changed, and the first fault is reported" (files: UsedFiles)
+    with scenarios {
+  with_tool(() => {
+    var command = "class set --easy 2 -n 1", written = Map<Text, Text>()
+    var used = List<CardName>(), refusals = List<CommandResult>()
+    for at, file in files {
+      var path = "week{at}.txt", text = file.numbers.map(number => "easy {number}\n").join("")
+      if file.flaw is some(flaw) {
+        (exit_code, message) = match flaw {
+          :missing => (1, "\"{path}\": no such file or folder")
+          :wrong_last_line => {
+            text.add("soup\n")
+            line = file.numbers.size + 1
+            (1, "line {line} of the used file \"{path}\" isn't a level and a number")
+          }
+          :is_answers_page | :is_cards_page => {
+            path = if flaw == :is_cards_page { "set/cards.html" } else { "set/answers.html" }
+            (2, "saving the set would replace the used file")
+          }
+        }
+
+        refusals.push(CommandResult { exit_code, stderr: "beans: {message}\n" })
+      }
+
+      if file.flaw != :missing { written[path] = text }
+      used.append(file.numbers.map(number => CardName { level: :easy, number }))
+      command.add(" --used {path}")
+    }
+
+    for path, text in written { write_file(path, text) }
+    cards = class_set.make(Counts { easy: 2, medium: 0, hard: 0 }, 1, used)
+    expect run_command(command) == (refusals.first() else listing(cards.map(list_line)))
+    for path, text in written { expect read_file(path) == text }
+  })
+}
+
+test "any other option that's repeated takes its last value" with scenarios {
+  with_tool(() => {
+    expect run_command("class set --easy 3 -n 1 --easy 1 --number 2")
+      == listing(["easy 2: plain black spotted"])
+    expect run_command("key -l hard -l easy -n 1 -n 7") == run_command("key -l easy -n 7")
+  })
+}
+
 test "a class set that can't be saved prints no list, and leaves no card without its answer"
     with scenarios {
   blocked = each("answers.html", "cards.html")
