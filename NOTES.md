@@ -18,7 +18,7 @@
 9. A level and a number always give the same card, so that a key can be made long after printing.
 10. No two cards in a class set hide the same row, and none hides a used card's row, of any level.
 11. Each card in a class set is the one that `card` and `key` give for its level and number, and the list and the answer sheet give its true answer.
-12. The used file is never changed.
+12. Every card named in any used file is avoided, or the set is refused. No used file is changed.
 13. A head start's bean is never the one hidden under that cup.
 14. A level and a number always give the same head start, from `card` or `class`.
 15. The list names just the bean that's crossed out on the card.
@@ -31,8 +31,10 @@
 - A class set has 1 to 120 cards: easy, then medium, then hard. Each level counts up from the same number, and passes over a card just when its row is already chosen or used.
 - A class set is `answers.html`, with 40 cards to a page, and `cards.html`, with four. They're saved in that order, and only then is the list printed. If the second save fails, an older `cards.html` stays beside the new answers.
 - A line of the used file is a level in lower case and a number in digits. A colon and all after it are ignored, as are blank lines, extra spaces or tabs, Windows line ends and a byte-order mark.
-- A class set that's refused saves nothing and makes no folder. The first fault is reported: in the command line, then in the used file, then level by level, where too few rows comes before running out of numbers.
+- A class set that's refused saves nothing and makes no folder. The first fault is reported: in the command line, then in each used file in the order given, then level by level. Within a used file, a wrong line comes before the set's being saved over it. Within a level, too few rows comes before running out of numbers.
+- A wrong line's message names its used file, and the line within that file.
+- Any repeated option but `--used` takes its last value.
 - `--head-start`, which only `card` and `class` take, crosses out the first wrong bean that leaves every clue needed: cups from the left, and within a cup plain, black, striped, spotted, half, starred.
 - The key and the answer sheet don't show a head start, so a step of the hint may cross out only the bean that's crossed out already.
 - Saving replaces a file of the same name.
-- The exit code is 2 for a wrong command line or running past the largest card number. It's 1 if a file can't be saved, the used file can't be read or has a wrong line, or a level has too few rows left. It's 101 if a pack or a class set was saved but its closing line or list can't be printed, and 141 for a closed pipe.
+- The exit code is 2 for a wrong command line, for running past the largest card number, or if the set would replace a used file. It's 1 if a file can't be saved, a used file can't be read or has a wrong line, or a level has too few rows left. It's 101 if a pack or a class set was saved but its closing line or list can't be printed, and 141 for a closed pipe.

@@ -19,7 +19,8 @@ Build it with `stet build`, which writes tmp/main. Then:
 `class` makes 1 to 120 cards that all hide different rows. It saves `cards.html`, with four cards to
 an A4 page, and `answers.html`, with 40 answers and hints to a page. Then it lists the cards, as in
 `easy 1: striped spotted black`. `--used` names a file of such lines, or of just `hard 24`, and the
-new set avoids those cards' rows too. If a level has too few rows left, it says how many.
+new set avoids those cards' rows too. Repeat `--used` to name more files, and all of them count. If a
+level has too few rows left, it says how many.
 
 `--head-start`, for `class` or `card`, crosses out one wrong bean in each card's cups, to show a new
 pupil how. The list names it, as in `easy 1: striped spotted black (cup 1 isn't plain)`. It's the

@@ -1,5 +1,6 @@
 import cli
 import io
+import system
 import ./answer_sheet
 import ./card_picture { cards_per_sheet }
 import ./class_set { CardName, Counts, TooFewRows }
@@ -47,7 +48,7 @@ data ClassOptions {
   medium: CardCount = 0,  // how many medium cards
   hard: CardCount = 0,    // how many hard cards
   number: Number?,        // the number that each level starts at, or else one at random
-  used: cli.File?,        // cards whose rows to avoid, one to a line, as in "hard 24"
+  used: List<cli.File>,   // cards whose rows to avoid, one to a line, as in "hard 24"
   head_start: Bool,       // cross out one bean on each card
 } where 1 <= easy + medium + hard <= 120, "--easy, --medium and --hard must total 1 to 120"
 
@@ -68,6 +69,11 @@ PackOptions is cli.Cli {
 ClassOptions is cli.Cli { number as "-n --number" }
 
 type UsedFileInTheWay {}
+type WrongUsedFile { name: Text, wrong: WrongLine }
+
+fn WrongUsedFile.message(self) -> Text {
+  "line {@wrong.line_number} of the used file \"{@name}\" isn't a level and a number"
+}
 
 fn random_number() -> Number { 1 + Random.below(max_random_number) }
 
@@ -102,25 +108,35 @@ fn save_sheet(folder: Path, level: Level, first: Number) {
 }
 
 fn save_class(folder: Path, options: ClassOptions) {
-  used_path = options.used?.path()
-  used = if used_path is some(path) { used_file.parse(io.read(path)) } else { List<CardName>() }
+  answers_path: Path = "{folder}/answers.html"
+  cards_path: Path = "{folder}/cards.html"
+  used = read_used(options.used, [answers_path, cards_path])
   counts = Counts { easy: options.easy, medium: options.medium, hard: options.hard }
   chosen = class_set.make(counts, options.number else random_number(), used)
   cards = chosen.map(card => for_pupil(card, options.head_start))
 
   io.make_folders(folder)
-  answers_path: Path = "{folder}/answers.html"
-  cards_path: Path = "{folder}/cards.html"
-  if used_path is some(path) {
-    if io.is_same_file(path, answers_path) or io.is_same_file(path, cards_path) {
-      fail UsedFileInTheWay {}
-    }
-  }
 
   // The answers are saved first, so that a run that's cut short leaves no new card without one.
   io.save(answers_path, answer_sheet.draw(cards))
   io.save(cards_path, card_picture.draw_sheets(cards))
   for card in cards { Console.print(list_line(card)) }
+}
+
+// Each file is checked in full before the next is read, so that the first fault is reported.
+fn read_used(files: [cli.File], outputs: [Path]) -> List<CardName> {
+  var used = List<CardName>()
+  for file in files {
+    contents = io.read(file.path())
+    names = used_file.parse(contents) catch wrong {
+      fail WrongUsedFile { name: file.text(), wrong }
+    }
+
+    if outputs.any(output => io.is_same_file(file.path(), output)) { fail UsedFileInTheWay {} }
+    used.append(names)
+  }
+
+  used
 }
 
 fn list_line(card: Card) -> Text {
@@ -152,8 +168,7 @@ fn main() -> u8 {
       io.Error(problem) => io.report(1, "beans: {problem}")
       OutOfNumbers(_) => io.report(2, "beans: the last card's number would be too large")
       UsedFileInTheWay(_) => io.report(2, "beans: saving the set would replace the used file")
-      WrongLine(wrong) =>
-        io.report(1, "beans: line {wrong.line_number} of the used file isn't a level and a number")
+      WrongUsedFile(file) => io.report(1, "beans: {system.unquoted_line(file.message())}")
       TooFewRows(few) => io.report(
         1,
         "beans: too few rows are left: {few.level.name} can still give {few.rows_left}",

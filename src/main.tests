@@ -333,7 +333,7 @@ test "a class set names the first wrong line of its used file" with scenarios {
   with_tool(() => {
     write_file("used.txt", "easy 1\n\nmedium 0\ntricky 4\n")
     expect refusal("--easy 4 --number 1 --used used.txt", 1)
-      == "beans: line 3 of the used file isn't a level and a number\n"
+      == "beans: line 3 of the used file \"used.txt\" isn't a level and a number\n"
   })
 }
 
