@@ -210,6 +210,20 @@ test "a class set avoids the cards in both of two used files" with scenarios {
   })
 }
 
+test "a lone carriage return ends a used file's line" with scenarios {
+  with_tool(() => {
+    write_file(
+      "used.txt",
+      "easy 1: striped spotted black\reasy 2: plain black spotted\reasy 3: too hard, took 10 minutes\r",
+    )
+    expect run_command("class set --easy 3 --number 1 --used used.txt") == listing([
+      "easy 4: black plain plain",
+      "easy 5: black plain striped",
+      "easy 6: spotted plain black",
+    ])
+  })
+}
+
 test "a class set saves its cards and answers, over any older ones" with scenarios {
   with_tool(() => {
     expect run_command("class new/set --easy 9").exit_code == 0
@@ -344,6 +358,17 @@ test "a wrong line is named by its file, and its place in that file" with scenar
     write_file("w3.txt", "easy\n")
     expect refusal("--easy 2 --number 1 --used w1.txt --used w2.txt --used w3.txt", 1)
       == "beans: line 2 of the used file \"w2.txt\" isn't a level and a number\n"
+  })
+}
+
+test "a used file's line that names two cards is refused" with scenarios {
+  with_tool(() => {
+    write_file(
+      "used.txt",
+      "easy 5\r\neasy 1: striped spotted blackeasy 2: plain black spotted\neasy 3: striped spotted plain\n",
+    )
+    expect refusal("--easy 2 --number 1 --used used.txt", 1)
+      == "beans: line 2 of the used file \"used.txt\" names two cards\n"
   })
 }
 
