@@ -51,3 +51,57 @@ test "any cards are read back" (names: List<CardName>) {
   lines = names.map(name => "{name.level.name} {name.number}: plain black plain\n")
   expect parse(lines.join("")) == names
 }
+
+table Note   | words: Str {
+  no_note    | ""
+  bare_colon | ":"
+  row        | ": plain black plain"
+  head_start | ": plain black plain (cup 1 isn't black)"
+  remark     | ": too hard, took 10"
+  last_level | ": too easy"
+}
+
+table Ending  | text: Str | line_count: Int {
+  missing     | ""        | 0
+  space       | " "       | 0
+  unix        | "\n"      | 1
+  windows     | "\r\n"    | 1
+  lone_return | "\r"      | 1
+  two_returns | "\r\r"    | 2
+  feed_return | "\n\r"    | 2
+}
+
+data Entry { name: CardName, note: Note, ending: Ending }
+
+fn Entry.text(self) -> Text {
+  "{@name.level.name} {@name.number}{@note.words}{@ending.text}"
+}
+
+fn refused_line(contents: Str) -> Int? {
+  _ = parse(contents) catch wrong { return wrong.line_number }
+  none
+}
+
+test "however entries run together, each card is read or its line is refused" (
+  entries: List<Entry>,
+) {
+  contents = entries.map(entry => entry.text()).join("")
+  var line_number = 1, first_on_line: Entry? = none, names = List<CardName>()
+  for entry in entries {
+    if first_on_line is some(first) {
+      // A card that's named again in its own note isn't lost.
+      if first.note == :no_note or first.name != entry.name {
+        expect refused_line(contents) == line_number
+        return
+      }
+    } else {
+      first_on_line = entry
+      names.push(entry.name)
+    }
+
+    line_number += entry.ending.line_count
+    if entry.ending.line_count > 0 { first_on_line = none }
+  }
+
+  expect parse(contents) == names
+}
