@@ -1,6 +1,7 @@
 # Notes
 
 ## Open questions about the spec
+- May a used card's note name that same card, as in `hard 4: too hard 4 me`? The ticket refuses "another card". Here the line is accepted, since it names one card and none is lost.
 - May a head start make a clue needless? On about a third of cards the preferred bean would, though the card says "You'll need every clue!". Here rule 2 wins, and the next wrong bean that keeps it is crossed out.
 - What if every wrong bean would make a clue needless? Here that rare card gets no head start: no cross, no new words, and nothing added to its line in the list.
 - Does a head start count towards "too much" in rule 5? Here it doesn't, since that's measured alone and in the printed order. So beside the cross, a clue may rule out more than nine in ten of the rows left.
@@ -30,7 +31,8 @@
 - Cards don't say that the hidden row is never all of one kind, and such rows count as possible answers.
 - A class set has 1 to 120 cards: easy, then medium, then hard. Each level counts up from the same number, and passes over a card just when its row is already chosen or used.
 - A class set is `answers.html`, with 40 cards to a page, and `cards.html`, with four. They're saved in that order, and only then is the list printed. If the second save fails, an older `cards.html` stays beside the new answers.
-- A line of the used file is a level in lower case and a number in digits. A colon and all after it are ignored, as are blank lines, extra spaces or tabs, Windows line ends and a byte-order mark.
+- A line of the used file is a level in lower case and a number in digits. Blank lines, extra spaces or tabs and a byte-order mark are ignored. A line ends in a line feed, a carriage return, or the two as Windows writes them.
+- After a line's first colon comes a note, which is ignored unless it names another card. That counts even if its level is joined to the word before, or its number to the word after. A number that no card has, such as 0, names none.
 - A class set that's refused saves nothing and makes no folder. The first fault is reported: in the command line, then in each used file in the order given, then level by level. Within a used file, a wrong line comes before the set's being saved over it. Within a level, too few rows comes before running out of numbers.
 - A wrong line's message names its used file, and the line within that file.
 - Any repeated option but `--used` takes its last value.

@@ -22,6 +22,10 @@ an A4 page, and `answers.html`, with 40 answers and hints to a page. Then it lis
 new set avoids those cards' rows too. Repeat `--used` to name more files, and all of them count. If a
 level has too few rows left, it says how many.
 
+In a used file, what follows a colon is a note, and is ignored unless it names another card. Then the
+set is refused, since two lines may have run together. So a note can't have a level followed by a
+number: "too hard 4 me" is refused too.
+
 `--head-start`, for `class` or `card`, crosses out one wrong bean in each card's cups, to show a new
 pupil how. The list names it, as in `easy 1: striped spotted black (cup 1 isn't plain)`. It's the
 first wrong bean that leaves every clue needed: cups from the left, and kinds in the legend's order.
@@ -63,7 +67,7 @@ These are measured without any head start, which doesn't change the guesses.
 - The hint leads to the hidden row and no other, if at each step the pupil crosses out every bean
   that the clue rules out, given the beans that are left.
 - No two cards in a class set hide the same row, and none hides the row of a card that was read
-  from the used file. Reading that file is only tested, and REVIEWS.md shows how a card can be missed.
+  from a used file. Reading those files is only tested.
 - A class set has the counts that were asked for: easy, then medium, then hard. Each level counts up
   from the first number, and passes over a card just when its row is already chosen or used. Each
   card is the one that its level and number give. It's only tested that a set isn't wrongly refused.

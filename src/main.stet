@@ -72,7 +72,7 @@ type UsedFileInTheWay {}
 type WrongUsedFile { name: Text, wrong: WrongLine }
 
 fn WrongUsedFile.message(self) -> Text {
-  "line {@wrong.line_number} of the used file \"{@name}\" isn't a level and a number"
+  "line {@wrong.line_number} of the used file \"{@name}\" {@wrong.problem.message}"
 }
 
 fn random_number() -> Number { 1 + Random.below(max_random_number) }

@@ -12,9 +12,29 @@ test "a line names a card, however it's spaced or ended" {
   expect parse(contents) == [hard_24]
 }
 
-test "a colon and all that follows it are ignored" {
-  expect parse(each("hard 24:", "hard 24 : easy 1: soup", "hard 24: black black")) == [hard_24]
+test "a note that names no other card is ignored" {
+  expect parse(each("hard 24:", "hard 24 : easy: 1 soup", "hard 24: black black")) == [hard_24]
   expect parse(concat(["hard 24: Zo", [0xeb], "\n"])) == [hard_24]
+
+  note = each("hard 24 again", "easy1", "easy, 1", "hardly 5", "easy 0", "easy 9223372036854775808")
+  expect parse("hard 24: {note}") == [hard_24]
+}
+
+test "a note that names another card is refused" {
+  note = each(
+    " easy 1: soup",
+    "easy 24",
+    " blackhard 2",
+    " too hard 4 me",
+    " see: (medium \t 07)",
+    " hard 24hard 245",
+    " hard 0, hard easy 1st",
+  )
+
+  expect parse("easy 1\r\r\nhard 24:{note}\nsoup") fails WrongLine {
+    line_number: 3,
+    problem: :two_cards,
+  }
 }
 
 test "a file may be empty, or repeat a card" {
@@ -40,11 +60,17 @@ test "any other line is refused, by its place in the file" {
     "medium 9223372036854775808",
   )
 
-  expect parse("easy 1\r\n\n{wrong}\nsoup\n") fails WrongLine { line_number: 3 }
+  expect parse("easy 1\r\n\n{wrong}\nsoup\n") fails WrongLine {
+    line_number: 3,
+    problem: :not_a_card,
+  }
 }
 
 test "a line that isn't text is refused" {
-  expect parse(concat(["easy 1\nhard 2", [0xff], "4"])) fails WrongLine { line_number: 2 }
+  expect parse(concat(["easy 1\nhard 2", [0xff], "4"])) fails WrongLine {
+    line_number: 2,
+    problem: :not_a_card,
+  }
 }
 
 test "any cards are read back" (names: List<CardName>) {
