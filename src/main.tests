@@ -224,6 +224,22 @@ test "a lone carriage return ends a used file's line" with scenarios {
   })
 }
 
+test "a used file may name cards as they're printed, and be joined from two" with scenarios {
+  with_tool(() => {
+    write_file(
+      "used.txt",
+      "\u{feff}Easy card 1\r\nEasy 2\r\n\u{feff}MEDIUM  CARD\t1: lost\r\nhard card 1\r\n",
+    )
+    expect run_command("class set --easy 2 --medium 1 --hard 1 --number 1 --used used.txt")
+      == listing([
+        "easy 3: striped spotted plain",
+        "easy 4: black plain plain",
+        "medium 2: striped plain striped spotted",
+        "hard 2: plain striped striped half",
+      ])
+  })
+}
+
 test "a class set saves its cards and answers, over any older ones" with scenarios {
   with_tool(() => {
     expect run_command("class new/set --easy 9").exit_code == 0
@@ -369,6 +385,17 @@ test "a used file's line that names two cards is refused" with scenarios {
     )
     expect refusal("--easy 2 --number 1 --used used.txt", 1)
       == "beans: line 2 of the used file \"used.txt\" names two cards\n"
+  })
+}
+
+test "a line's second card is refused when it's named as it's printed" with scenarios {
+  with_tool(() => {
+    write_file(
+      "used.txt",
+      "easy 3\r\reasy 1: striped spotted black (cup 1 isn't plain)Easy card 2\r",
+    )
+    expect refusal("--easy 2 --number 1 --used used.txt", 1)
+      == "beans: line 3 of the used file \"used.txt\" names two cards\n"
   })
 }
 
