@@ -131,3 +131,48 @@ test "however entries run together, each card is read or its line is refused" (
 
   expect parse(contents) == names
 }
+
+table Gap | text: Str {
+  space   | " "
+  tab     | "\t"
+  several | " \t  "
+}
+
+// Each bit of `capitals` stands for one character of the name.
+data Spelling { capitals: u32, gap: Gap, gap_after_card: Gap? }
+
+fn Spelling.of(self, name: CardName) -> Text {
+  card = if @gap_after_card is some(gap) { "card{gap.text}" } else { "" }
+  var spelled = ""
+  for at, letter in "{name.level.name}{@gap.text}{card}".bytes {
+    spelled.push(if ((@capitals >> at) & 1) == 1 { letter.upper_ascii() } else { letter })
+  }
+
+  "{spelled}{name.number}"
+}
+
+test "a card is known by any spelling, at the start of a line or in a note" (
+  name: CardName,
+  spelling: Spelling,
+) {
+  spelled = spelling.of(name)
+  expect parse(spelled) == [name] and parse("{spelled}: lost") == [name]
+  expect refused_line("hard 24: black{spelled}") == if name == hard_24 { none } else { 1 }
+}
+
+test "a card is known by the title that's printed on it" {
+  level = each(Level.all)
+  expect parse(maker.make(level, 5).title()) == [CardName { level, number: 5 }]
+}
+
+data Saved { has_byte_order_mark: Bool, names: List<CardName> }
+
+test "files that are joined name all their cards" (files: List<Saved>) {
+  var joined = ""
+  for file in files {
+    if file.has_byte_order_mark { joined.add("\u{feff}") }
+    for name in file.names { joined.add("{name.level.name} {name.number}\r\n") }
+  }
+
+  expect parse(joined) == files.flat_map(file => file.names)
+}
