@@ -31,12 +31,13 @@
 - Cards don't say that the hidden row is never all of one kind, and such rows count as possible answers.
 - A class set has 1 to 120 cards: easy, then medium, then hard. Each level counts up from the same number, and passes over a card just when its row is already chosen or used.
 - A class set is `answers.html`, with 40 cards to a page, and `cards.html`, with four. They're saved in that order, and only then is the list printed. If the second save fails, an older `cards.html` stays beside the new answers.
-- A line of the used file is a level in lower case and a number in digits. Blank lines, extra spaces or tabs and a byte-order mark are ignored. A line ends in a line feed, a carriage return, or the two as Windows writes them.
+- A used file names a card by its level, an optional word "card", and its number in digits, in any capitals, with spaces or tabs between. Each line begins with one, unless it's blank. Extra spaces or tabs are ignored, and so are byte-order marks at the start of any line. A line ends in a line feed, a carriage return, or the two as Windows writes them.
 - After a line's first colon comes a note, which is ignored unless it names another card. That counts even if its level is joined to the word before, or its number to the word after. A number that no card has, such as 0, names none.
 - A class set that's refused saves nothing and makes no folder. The first fault is reported: in the command line, then in each used file in the order given, then level by level. Within a used file, a wrong line comes before the set's being saved over it. Within a level, too few rows comes before running out of numbers.
 - A wrong line's message names its used file, and the line within that file.
 - Any repeated option but `--used` takes its last value.
 - `--head-start`, which only `card` and `class` take, crosses out the first wrong bean that leaves every clue needed: cups from the left, and within a cup plain, black, striped, spotted, half, starred.
 - The key and the answer sheet don't show a head start, so a step of the hint may cross out only the bean that's crossed out already.
+- The list and `--level` have levels in lower case only.
 - Saving replaces a file of the same name.
 - The exit code is 2 for a wrong command line, for running past the largest card number, or if the set would replace a used file. It's 1 if a file can't be saved, a used file can't be read or has a wrong line, or a level has too few rows left. It's 101 if a pack or a class set was saved but its closing line or list can't be printed, and 141 for a closed pipe.

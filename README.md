@@ -22,9 +22,10 @@ an A4 page, and `answers.html`, with 40 answers and hints to a page. Then it lis
 new set avoids those cards' rows too. Repeat `--used` to name more files, and all of them count. If a
 level has too few rows left, it says how many.
 
-In a used file, what follows a colon is a note, and is ignored unless it names another card. Then the
-set is refused, since two lines may have run together. So a note can't have a level followed by a
-number: "too hard 4 me" is refused too.
+A used file may also name a card as it's printed, as in `Easy card 5`, in any capitals. What follows
+a colon is a note, and is ignored unless it names another card. Then the set is refused, since two
+lines may have run together. So a note can't have a level followed by a number: "too hard 4 me" is
+refused too.
 
 `--head-start`, for `class` or `card`, crosses out one wrong bean in each card's cups, to show a new
 pupil how. The list names it, as in `easy 1: striped spotted black (cup 1 isn't plain)`. It's the

@@ -119,8 +119,14 @@ test "saving replaces a file of the same name" with scenarios {
 }
 
 test "a wrong command line is refused" with scenarios {
-  arguments =
-    each("card -n 0", "card -n x", "card -n 9223372036854775808", "card -l tricky", "soup")
+  arguments = each(
+    "card -n 0",
+    "card -n x",
+    "card -n 9223372036854775808",
+    "card -l tricky",
+    "card -l Easy",
+    "soup",
+  )
   with_tool(() => {
     refused = run_command(arguments)
     expect refused.exit_code == 2 and refused.stdout == ""

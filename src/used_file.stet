@@ -14,15 +14,25 @@ const digits = ascii_set("0123456789")
 
 pub fn parse(contents: [u8]) -> List<CardName> {
   // A note, which is what follows a colon, needn't be UTF-8.
-  text = contents.utf8_lossy().replace("\r\n", "\n").replace("\r", "\n")
+  text = contents.utf8_lossy().lower_ascii().replace("\r\n", "\n").replace("\r", "\n")
   var names = List<CardName>()
   for at, line in text.lines() {
     if line.is_blank() { continue }
-    name = parse_line(line) catch problem { fail WrongLine { line_number: at + 1, problem } }
+    name = parse_line(without_byte_order_marks(line)) catch problem {
+      fail WrongLine { line_number: at + 1, problem }
+    }
+
     names.push(name)
   }
 
   names
+}
+
+// Each file that was joined may have begun with one, even if it had nothing else.
+fn without_byte_order_marks(line: Str) -> Str {
+  var rest = line
+  while rest.strip_prefix("\u{feff}") is some(after) { rest = after }
+  rest
 }
 
 fn parse_line(line: Str) -> CardName {
@@ -35,21 +45,29 @@ fn parse_line(line: Str) -> CardName {
 }
 
 fn parse_name(text: Str) -> CardName? {
-  [level, number] = text.words().list() else return none
-  CardName { level: try Level.from_name(level), number: try parse_number(number) }
+  words = text.words().list()
+  level = try Level.from_name(try words.first())
+  [number] = past_card(words[1..]) else return none
+  CardName { level, number: try parse_number(number) }
 }
 
 // Here a level may be joined to the word before, and a number to the word after.
 fn cards_in(note: Str) -> List<CardName> {
   words = note.words().list()
   var names = List<CardName>()
-  for at in 1..words.size {
-    level = Level.all.first_where(each => words[at - 1].ends_with(each.name)) else continue
-    number = parse_number(words[at][..words[at].bytes.skip(0, digits)]) else continue
+  for at, word in words {
+    level = Level.all.first_where(each => word.ends_with(each.name)) else continue
+    next = past_card(words[at + 1..]).first() else continue
+    number = parse_number(next[..next.bytes.skip(0, digits)]) else continue
     names.push(CardName { level, number })
   }
 
   names
+}
+
+// The word "card" may come between a level and its number.
+fn past_card(words: [Str]) -> [Str] {
+  if words is ["card", ..] { words[1..] } else { words }
 }
 
 fn parse_number(text: Str) -> Number? { Number.of(try text.parse_digits(10)) }

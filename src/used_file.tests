@@ -52,7 +52,13 @@ test "any other line is refused, by its place in the file" {
     "hard 24 plain striped black spotted",
     "hard: 24",
     ": plain striped black spotted",
-    "Hard 24",
+    "hard card",
+    "card 24",
+    "card hard 24",
+    "hard card card 24",
+    "hard card24",
+    "hardcard 24",
+    "hard \u{feff}24",
     "tricky 4",
     "medium 0",
     "medium -1",
