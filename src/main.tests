@@ -1,5 +1,5 @@
 // These tests run the real main on a simulated machine.
-import server/scenarios { CommandResult, read_file, run_command, write_file }
+import server/scenarios { CommandResult, main_host, read_file, run_command, write_file }
 
 fn with_tool(scene: fn()) { scenarios.run(main, autostart: false, scene) }
 
@@ -494,5 +494,25 @@ test "a class set that can't be saved prints no list, and leaves no card without
     expect failed.exit_code == 1 and failed.stdout == "" and failed.stderr.contains(blocked)
     expect read_file("set/cards.html") is none
     expect (read_file("set/answers.html") is not none) == (blocked == "cards.html")
+  })
+}
+
+data Pages { cards: Text?, answers: Text? }
+
+fn saved_pages(folder: Str) -> Pages {
+  Pages { cards: read_file("{folder}/cards.html"), answers: read_file("{folder}/answers.html") }
+}
+
+test "a class set whose cards are too large to save leaves no old cards beside its answers"
+    with scenarios {
+  with_tool(() => {
+    expect run_command("class f --easy 2 -n 1").exit_code == 0
+    before = saved_pages("f")
+
+    main_host().edit_disk(disk => { disk.max_file_size = 8192 })
+    failed = run_command("class f --easy 2 -n 30")
+    expect failed.exit_code == 1 and failed.stdout == ""
+    after = saved_pages("f")
+    expect after.cards is none or after == before
   })
 }
