@@ -1,4 +1,5 @@
 // These tests run the real main on a simulated machine.
+import file_details
 import server/scenarios { CommandResult, main_host, read_file, run_command, write_file }
 
 fn with_tool(scene: fn()) { scenarios.run(main, autostart: false, scene) }
@@ -499,8 +500,13 @@ test "a class set that can't be saved prints no list, and leaves no card without
 
 data Pages { cards: Text?, answers: Text? }
 
-fn saved_pages(folder: Str) -> Pages {
-  Pages { cards: read_file("{folder}/cards.html"), answers: read_file("{folder}/answers.html") }
+// Unlike read_file, this follows a link, as a browser would.
+fn page_at(path: Path) -> Text? {
+  main_host().run_function(() => if io.exists(path) { io.read_text(path) } else { none })
+}
+
+fn saved_pages(folder: Path) -> Pages {
+  Pages { cards: page_at("{folder}/cards.html"), answers: page_at("{folder}/answers.html") }
 }
 
 test "a class set whose cards are too large to save leaves no old cards beside its answers"
@@ -514,5 +520,33 @@ test "a class set whose cards are too large to save leaves no old cards beside i
     expect failed.exit_code == 1 and failed.stdout == ""
     after = saved_pages("f")
     expect after.cards is none or after == before
+  })
+}
+
+fn link_cards_page() {
+  main_host().run_function(() => {
+    io.rename("f/cards.html", "f/monday.html")
+    file_details.make_symlink("monday.html", "f/cards.html")
+  })
+}
+
+test "whatever fails, a folder's cards are never beside another set's answers" with scenarios {
+  is_linked = each(false, true)
+  with_tool(() => {
+    expect run_command("class f --easy 1 -n 1").exit_code == 0
+    if is_linked { link_cards_page() }
+    whole = run_command("class whole --easy 1 -n 30")
+    (old_set, new_set) = (saved_pages("f"), saved_pages("whole"))
+
+    // This tries a failing disk, a kill and a power loss at each step.
+    outcome = simulate(() => run_command("class f --easy 1 -n 30"))
+    left = saved_pages("f")
+    match outcome.exit_code {
+      0 => expect outcome == whole and left == new_set
+      1 => expect outcome.stdout == "" and (left.cards is none or left == old_set)
+      else => expect left.cards is none or left == old_set or left == new_set
+    }
+
+    expect run_command("class f --easy 1 -n 30") == whole and saved_pages("f") == new_set
   })
 }
