@@ -23,6 +23,7 @@
 13. A head start's bean is never the one hidden under that cup.
 14. A level and a number always give the same head start, from `card` or `class`.
 15. The list names just the bean that's crossed out on the card.
+16. A failed save never leaves one set's cards beside another's answers. Either both files are as they were, or there's no `cards.html`.
 
 ## Other rules
 - The key lists whole rows when there are 18 or fewer, and otherwise shows their share as a bar.
@@ -30,7 +31,8 @@
 - Two cards in a pack may hide the same row.
 - Cards don't say that the hidden row is never all of one kind, and such rows count as possible answers.
 - A class set has 1 to 120 cards: easy, then medium, then hard. Each level counts up from the same number, and passes over a card just when its row is already chosen or used.
-- A class set is `answers.html`, with 40 cards to a page, and `cards.html`, with four. They're saved in that order, and only then is the list printed. If the second save fails, an older `cards.html` stays beside the new answers.
+- A class set is `answers.html`, with 40 cards to a page, and `cards.html`, with four. An older `cards.html` is removed, the two are saved in that order, and only then is the list printed.
+- A `cards.html` that's replaced keeps its permissions. If it's a link that stays within the folder, the file that it leads to is replaced. If it's any other link, a folder or read-only, nothing is saved or removed.
 - A used file names a card by its level, an optional word "card", and its number in digits, in any capitals, with spaces or tabs between. Each line begins with one, unless it's blank. Extra spaces or tabs are ignored, and so are byte-order marks at the start of any line. A line ends in a line feed, a carriage return, or the two as Windows writes them.
 - After a line's first colon comes a note, which is ignored unless it names another card. That counts even if its level is joined to the word before, or its number to the word after. A number that no card has, such as 0, names none.
 - A class set that's refused saves nothing and makes no folder. The first fault is reported: in the command line, then in each used file in the order given, then level by level. Within a used file, a wrong line comes before the set's being saved over it. Within a level, too few rows comes before running out of numbers.

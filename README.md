@@ -20,7 +20,8 @@ Build it with `stet build`, which writes tmp/main. Then:
 an A4 page, and `answers.html`, with 40 answers and hints to a page. Then it lists the cards, as in
 `easy 1: striped spotted black`. `--used` names a file of such lines, or of just `hard 24`, and the
 new set avoids those cards' rows too. Repeat `--used` to name more files, and all of them count. If a
-level has too few rows left, it says how many.
+level has too few rows left, it says how many. If a save fails, no list is printed, and the folder
+has either its old set or no `cards.html`.
 
 A used file may also name a card as it's printed, as in `Easy card 5`, in any capitals. What follows
 a colon is a note, and is ignored unless it names another card. Then the set is refused, since two

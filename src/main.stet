@@ -1,4 +1,5 @@
 import cli
+import file_details
 import io
 import system
 import ./answer_sheet
@@ -107,19 +108,17 @@ fn save_sheet(folder: Path, level: Level, first: Number) {
   io.save("{folder}/{level.name}-cards-{first}-{last}.svg", card_picture.draw_sheet(cards))
 }
 
+fn answers_path(folder: Path) -> Path { "{folder}/answers.html" }
+fn cards_path(folder: Path) -> Path { "{folder}/cards.html" }
+
 fn save_class(folder: Path, options: ClassOptions) {
-  answers_path: Path = "{folder}/answers.html"
-  cards_path: Path = "{folder}/cards.html"
-  used = read_used(options.used, [answers_path, cards_path])
+  used = read_used(options.used, [answers_path(folder), cards_path(folder)])
   counts = Counts { easy: options.easy, medium: options.medium, hard: options.hard }
   chosen = class_set.make(counts, options.number else random_number(), used)
   cards = chosen.map(card => for_pupil(card, options.head_start))
 
   io.make_folders(folder)
-
-  // The answers are saved first, so that a run that's cut short leaves no new card without one.
-  io.save(answers_path, answer_sheet.draw(cards))
-  io.save(cards_path, card_picture.draw_sheets(cards))
+  save_pages(folder, cards)
   for card in cards { Console.print(list_line(card)) }
 }
 
@@ -137,6 +136,29 @@ fn read_used(files: [cli.File], outputs: [Path]) -> List<CardName> {
   }
 
   used
+}
+
+// The old cards go before the answers change, and the new ones appear last, so however this ends,
+// no cards are beside another set's answers. Their save begins first, so that cards.html keeps its
+// permissions, and one that may not be replaced isn't removed.
+fn save_pages(folder: Path, cards: [Card]) {
+  var has_new_answers = false
+  io.save_with(cards_path(folder), add => {
+    add(card_picture.draw_sheets(cards))
+    remove_cards(folder)
+    io.save(answers_path(folder), answer_sheet.draw(cards))
+    has_new_answers = true
+  }) catch e {
+    // A save can fail once its file is in place, and these cards won't be listed.
+    if has_new_answers { remove_cards(folder) }
+    fail e
+  }
+}
+
+// If cards.html is a link, this removes the file that it leads to, which is the one that's saved.
+fn remove_cards(folder: Path) {
+  if io.stat(cards_path(folder)) is none { return }
+  io.remove(file_details.resolve_inside(folder, "cards.html", :follow))
 }
 
 fn list_line(card: Card) -> Text {

@@ -493,8 +493,7 @@ test "a class set that can't be saved prints no list, and leaves no card without
     write_file("set/{blocked}/note.txt", "A folder with the file's name makes its save fail.")
     failed = run_command("class set --easy 4")
     expect failed.exit_code == 1 and failed.stdout == "" and failed.stderr.contains(blocked)
-    expect read_file("set/cards.html") is none
-    expect (read_file("set/answers.html") is not none) == (blocked == "cards.html")
+    expect read_file("set/cards.html") is none and read_file("set/answers.html") is none
   })
 }
 
@@ -502,7 +501,7 @@ data Pages { cards: Text?, answers: Text? }
 
 // Unlike read_file, this follows a link, as a browser would.
 fn page_at(path: Path) -> Text? {
-  main_host().run_function(() => if io.exists(path) { io.read_text(path) } else { none })
+  main_host().run_function(() => if io.stat(path) is not none { io.read_text(path) } else { none })
 }
 
 fn saved_pages(folder: Path) -> Pages {
@@ -548,5 +547,28 @@ test "whatever fails, a folder's cards are never beside another set's answers" w
     }
 
     expect run_command("class f --easy 1 -n 30") == whole and saved_pages("f") == new_set
+  })
+}
+
+test "a new set keeps the link and the permissions that cards.html had" with scenarios {
+  with_tool(() => {
+    expect run_command("class f --easy 1 -n 1").exit_code == 0
+    link_cards_page()
+    main_host().run_function(() => file_details.chmod("f/monday.html", 0o600))
+
+    expect run_command("class f --easy 1 -n 30").exit_code == 0
+    expect read_file("f/monday.html") == card_picture.draw_sheets([maker.make(:easy, 30)])
+    expect main_host().run_function(() => file_details.metadata("f/cards.html", true)?.mode)
+      == 0o600
+  })
+}
+
+test "a set whose cards.html is read-only is left as it was" with scenarios {
+  with_tool(() => {
+    expect run_command("class f --easy 1 -n 1").exit_code == 0
+    main_host().run_function(() => file_details.chmod("f/cards.html", 0o444))
+    before = saved_pages("f")
+
+    expect run_command("class f --easy 1 -n 30").exit_code == 1 and saved_pages("f") == before
   })
 }
