@@ -1,14 +1,10 @@
 #!/usr/bin/env python3
 """Prints class sets from Chromium, and measures answer sheets and head starts there."""
 import itertools
-import json
-import os
 import re
-import shutil
-import subprocess
-import sys
 from pathlib import Path
 
+from browser import are_apart, browse, measure
 from pages import make_class, run
 
 # Each step of a hint crosses out a bean, and a hard card has 20 to cross out.
@@ -38,28 +34,12 @@ document.body.textContent = JSON.stringify(
 </script>"""
 
 
-def browse(path, option):
-    # Chromium's own sandbox can't start in every container, and it only opens our own pages.
-    command = ["chromium", "--headless", "--no-sandbox", "--user-data-dir=profile", option]
-    address = Path(path).resolve().as_uri()
-    return subprocess.run([*command, address], capture_output=True, check=True, timeout=120).stdout
-
-
 def check_printing(path, page_count):
     Path("printed.pdf").unlink(missing_ok=True)
     browse(path, "--print-to-pdf=printed.pdf")
     sizes = re.findall(rb"/MediaBox \[0 0 (\S+) (\S+)\]", Path("printed.pdf").read_bytes())
     in_mm = [tuple(round(float(points) / 72 * 25.4) for points in size) for size in sizes]
     assert in_mm == [(210, 297)] * page_count, (path, in_mm)
-
-
-def measure(html):
-    Path("measured.html").write_text(html, "utf-8")
-    return json.loads(re.search(rb"<body>(.*)</body>", browse("measured.html", "--dump-dom"))[1])
-
-
-def are_apart(a, b):
-    return a[2] <= b[0] or b[2] <= a[0] or a[3] <= b[1] or b[3] <= a[1]
 
 
 def check_spacing(entry_count):
@@ -85,10 +65,6 @@ def check_head_start_words(card_count):
     for line, other in itertools.product(lines, parts):
         assert line is other or are_apart(line[1], other[1]), (line, other)
 
-
-if not shutil.which("chromium"):
-    Path(os.environ["SKIP_FILE"]).write_text("Chromium isn't installed")
-    sys.exit()
 
 make_class("--easy", 60, "--medium", 60, "-n", 1)
 check_printing("set/cards.html", 30)

@@ -1,0 +1,32 @@
+"""Opens the program's pages in Chromium."""
+import json
+import os
+import re
+import shutil
+import subprocess
+import sys
+from pathlib import Path
+
+
+def skip(reason):
+    Path(os.environ["SKIP_FILE"]).write_text(reason)
+    sys.exit()
+
+
+def browse(path, option):
+    if not shutil.which("chromium"):
+        skip("Chromium isn't installed")
+
+    # Chromium's own sandbox can't start in every container, and it only opens our own pages.
+    command = ["chromium", "--headless", "--no-sandbox", "--user-data-dir=profile", option]
+    address = Path(path).resolve().as_uri()
+    return subprocess.run([*command, address], capture_output=True, check=True, timeout=120).stdout
+
+
+def measure(html):
+    Path("measured.html").write_text(html, "utf-8")
+    return json.loads(re.search(rb"<body>(.*)</body>", browse("measured.html", "--dump-dom"))[1])
+
+
+def are_apart(a, b):
+    return a[2] <= b[0] or b[2] <= a[0] or a[3] <= b[1] or b[3] <= a[1]
