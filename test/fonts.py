@@ -1,11 +1,13 @@
 #!/usr/bin/env python3
 """Measures the words on the pictures in Chromium, in each font that they're likely to be set in."""
+import itertools
 import shutil
 import subprocess
 from collections import namedtuple
+from pathlib import Path
 
 from browser import are_apart, measure, skip
-from pages import make_class, pictures_in, run
+from pages import LEVELS, pictures_in, run, with_longest_hints
 
 FONTS = ["Liberation Sans", "DejaVu Sans"]
 MM = 4  # A picture has this many units to the millimeter.
@@ -13,18 +15,17 @@ MM = 4  # A picture has this many units to the millimeter.
 # Replaces the page with the parts of each picture, and the box around each in the picture's units.
 # A bean's box is its outline's, since a browser counts the stripes that are clipped off.
 MEASURE = """<script>
+for (const bean of document.querySelectorAll(":not(defs *):is(use)")) {
+  if (!/cup|cross|strike/.test(bean.getAttribute("href"))) bean.setAttribute("href", "#outline");
+}
 document.body.textContent = JSON.stringify([...document.querySelectorAll("svg")].map(svg => {
   const page = svg.getBoundingClientRect(), scale = svg.viewBox.baseVal.width / page.width;
-  return [...svg.querySelectorAll("text, use, rect, path")].filter(part => !part.closest("defs"))
-    .map(part => {
-      const kind = part.getAttribute("href") ?? part.tagName;
-      if (svg.querySelector(`[id="${kind.slice(1)}"] [href="#edge"]`)) {
-        part.setAttribute("href", "#outline");
-      }
-      const box = part.getBoundingClientRect();
-      const sides = [box.left - page.x, box.top - page.y, box.right - page.x, box.bottom - page.y];
-      return [kind, part.textContent, sides.map(side => side * scale)];
-    });
+  return [...svg.querySelectorAll(":not(defs *):is(text, use, rect, path)")].map(part => {
+    const box = part.getBoundingClientRect();
+    const sides = [box.left - page.x, box.top - page.y, box.right - page.x, box.bottom - page.y];
+    const kind = part.getAttribute("href") ?? part.tagName;
+    return [kind, part.textContent, sides.map(side => side * scale)];
+  });
 }));
 </script>"""
 
@@ -38,26 +39,65 @@ def measure_in(font, pictures):
     return [[Part(*part) for part in page] for page in pages]
 
 
-def box_of(page, start):
-    return next(part.box for part in page if part.words.startswith(start))
+def grown(box, by):
+    left, top, right, bottom = box
+    return left - by, top - by, right + by, bottom + by
 
 
-def check_reported_places(font):
-    make_class("--easy", 1, "-n", 1)
-    pictures = [run("card", "-l", "easy", "-n", 1).decode(), *pictures_in("set/answers.html")]
-    card, answers = measure_in(font, pictures)
-    plain_bean = next(part.box for part in answers if part.kind == "#plain")
-    results = {
-        "title": are_apart(box_of(answers, "Beans Under the Cups"), plain_bean),
-        "headings": box_of(card, "wrong place")[0] - box_of(card, "right place")[2] >= 2 * MM,
-        "instruction": box_of(card, "One bean hides")[0] >= 5 * MM,
-    }
-    assert all(results.values()), (font, results)
+def is_inside(inner, outer):
+    return all(outer[side] <= inner[side] and inner[side + 2] <= outer[side + 2] for side in (0, 1))
+
+
+def is_clear_of(words, other):
+    if other.kind in ("rect", "#cup") and is_inside(words.box, other.box):
+        return True
+    if other.kind == "text" and abs(words.box[3] - other.box[3]) < MM:
+        # Labels that share a line mustn't be read as one.
+        return are_apart(grown(words.box, 2 * MM), other.box)
+    return are_apart(words.box, other.box)
+
+
+def faults_on(page):
+    # The paper is drawn first. A sheet's cutting lines are its one path that covers the paper.
+    paper, *parts = page
+    _, _, width, height = paper.box
+    pieces = [paper.box]
+    if parts[-1].kind == "path" and is_inside(grown(paper.box, -1), parts[-1].box):
+        parts.pop()
+        corners = itertools.product((0, width / 2), (0, height / 2))
+        pieces = [(x, y, x + width / 2, y + height / 2) for x, y in corners]
+
+    labels = [part for part in parts if part.kind == "text"]
+    assert len(labels) > 10
+    for words in labels:
+        if not any(is_inside(grown(words.box, 5 * MM), piece) for piece in pieces):
+            yield f"{words.words!r} is within 5 mm of an edge or a cutting line"
+        for other in parts:
+            if other is not words and not is_clear_of(words, other):
+                yield f"{words.words!r} runs into {other.words or other.kind!r}"
+
+
+def all_pictures():
+    """Yields every kind of picture at every level, with the shortest and longest numbers."""
+    for first in (1, 2**63 - 1000):
+        for level in LEVELS:
+            yield run("card", "-l", level, "-n", first).decode()
+            run("pack", "class", "-l", level, "-n", first)
+        run("class", "set", "--easy=2", "--medium=2", "--hard=2", "-n", first, "--head-start")
+        yield from pictures_in("set/cards.html") + pictures_in("set/answers.html")
+    for path in Path("class").iterdir():
+        yield path.read_text("utf-8")
 
 
 for font in FONTS:
     if not shutil.which("fc-list") or not subprocess.check_output(["fc-list", font]):
         skip(f"{font} isn't installed")
 
-for font in FONTS:
-    check_reported_places(font)
+pictures = [with_longest_hints(svg)[0] for svg in all_pictures()]
+faults = {
+    f"{font}: {fault}"
+    for font in FONTS
+    for page in measure_in(font, pictures)
+    for fault in faults_on(page)
+}
+assert not faults, "\n".join(sorted(faults))

@@ -5,10 +5,7 @@ import re
 from pathlib import Path
 
 from browser import are_apart, browse, measure
-from pages import make_class, run
-
-# Each step of a hint crosses out a bean, and a hard card has 20 to cross out.
-LONGEST_HINT = ", ".join(["5"] * 20)
+from pages import make_class, run, with_longest_hints
 
 # Replaces the page with the boxes around each picture's words and beans, in its own units. A bean's
 # box is its outline's, since a browser counts the stripes that are clipped off.
@@ -44,7 +41,7 @@ def check_printing(path, page_count):
 
 def check_spacing(entry_count):
     html = Path("set/answers.html").read_text("utf-8")
-    html, hint_count = re.subn(r">\d(, \d)+<", f">{LONGEST_HINT}<", html)
+    html, hint_count = with_longest_hints(html)
     assert hint_count == entry_count
     pages = measure(html + MEASURE)
     assert sum(map(len, pages)) > 5 * entry_count

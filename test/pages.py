@@ -125,3 +125,9 @@ def make_class(*options):
     lines = run("class", "set", *options).decode().splitlines()
     found = [re.fullmatch(r"(\w+) (\d+): (\w+(?: \w+)*)", line) for line in lines]
     return [(line[1], int(line[2]), tuple(line[3].split())) for line in found]
+
+
+def with_longest_hints(page):
+    """Returns the page with each hint as long as one can be, and how many hints there were."""
+    # Each step of a hint crosses out a bean, and a hard card has 20 to cross out.
+    return re.subn(r"(?:(?<=>)|(?<=order ))\d(?:, \d)+(?=\.?<)", ", ".join(["5"] * 20), page)
