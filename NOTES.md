@@ -41,5 +41,6 @@
 - `--head-start`, which only `card` and `class` take, crosses out the first wrong bean that leaves every clue needed: cups from the left, and within a cup plain, black, striped, spotted, half, starred.
 - The key and the answer sheet don't show a head start, so a step of the hint may cross out only the bean that's crossed out already.
 - The list and `--level` have levels in lower case only.
+- In DejaVu Sans and in Liberation Sans, words overlap nothing, and stay 5 mm from the edges and the cutting lines. Labels on one line, such as "right place" and "wrong place", are at least 2 mm apart.
 - Saving replaces a file of the same name.
 - The exit code is 2 for a wrong command line, for running past the largest card number, or if the set would replace a used file. It's 1 if a file can't be saved, a used file can't be read or has a wrong line, or a level has too few rows left. It's 101 if a pack or a class set was saved but its closing line or list can't be printed, and 141 for a closed pipe.

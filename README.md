@@ -91,7 +91,7 @@ bean crossed out, a clue may rule out under half of the rows or over nine in ten
 hint may cross out nothing.
 
 **Only tested:** that the search finds a card, that the levels have the sizes in the table, that each
-clue adds a cross to the key, the commands and saving, and the wording and drawing. Seven scripts,
+clue adds a cross to the key, the commands and saving, and the wording and drawing. Eight scripts,
 which need Python 3, read the finished pictures:
 - test/read_back.py solves 183 cards afresh. It checks each key's answer, counts, crosses, sentences,
   rows, bars and legend, and follows its printed hint to the answer. It also reads each card's
@@ -110,6 +110,10 @@ which need Python 3, read the finished pictures:
 - test/in_browser.py prints three class sets from Chromium, and counts their A4 pages. It checks
   that no words or beans overlap on an answer sheet with the longest numbers and hints, and that a
   head start's words overlap nothing. It's skipped if Chromium isn't installed.
+- test/fonts.py measures cards, sheets, keys and answer sheets of each level in Chromium, with the
+  longest numbers and hints. Words have to overlap nothing, stay 2 mm from others on their line, and
+  stay 5 mm from the edges and cutting lines. It's skipped without Chromium or either font.
 
-No test measures the rest of a rendered card, or a key, so none would see words that overlap there,
-or a bean too small to read. No other browser has been tried.
+The fonts that were tried are Liberation Sans and DejaVu Sans. The pictures ask first for Arial or
+Helvetica, whose widths Liberation Sans copies, but those haven't been tried, and nor has any other
+browser. No test would see a bean too small to read.

@@ -30,7 +30,7 @@ pub fn draw(cards: [Card]) -> Text {
 
 fn draw_page(page_name: Str, cards: [Card]) -> Text {
   var parts: List<Html> = [
-    label(margin, 48, 25, "Beans Under the Cups: the answers", bold: true),
+    label(margin, 48, 22, "Beans Under the Cups: the answers", bold: true),
     label(margin, 68, 14, page_name),
     drawing.legend(646, 44, :hard),  // This level has every kind.
     group(margin, table_top, column_headings()),
@@ -55,7 +55,7 @@ fn column_headings() -> List<Html> {
 fn entry(card: Card) -> List<Html> {
   middle = entry_height / 2
   [
-    label(name_column, middle + 5, 14, card.title()),
+    label(name_column, middle + 5, 13, card.title()),
     drawing.bean_row(row_column + 14, middle, bean_pitch, card.puzzle.hidden),
     label(hint_column, middle + 5, 14, key_picture.hint_order(card.puzzle)),
     rule(entry_height),

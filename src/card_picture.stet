@@ -11,9 +11,9 @@ pub const cards_per_sheet = 4
 const margin = 24
 const center = Paper.a6.width / 2
 const inner_width = Paper.a6.width - 2 * margin
-const first_bean_column = 56
+const first_bean_column = 52
 const bean_pitch = 48
-const placed_column = 264
+const placed_column = 254
 const misplaced_column = 334
 const table_height = 230
 
@@ -50,11 +50,11 @@ fn face(title: Str, level: Level, given: [Clue], head_start: HeadStart?) -> List
     label(
       center,
       86,
-      12,
+      11,
       "One bean hides under each cup. Kinds may repeat, or be missing.",
       :middle,
     ),
-    label(center, 102, 12, "These guesses are wrong. No bean counts twice in a score.", :middle),
+    label(center, 102, 11, "These guesses are wrong. No bean counts twice in a score.", :middle),
     group(margin, 150, clue_table(level, given)),
     cup_instructions(head_start),
     drawing.cups(center, 410, level, (cup, kind) => {
@@ -80,8 +80,8 @@ fn clue_table(level: Level, given: [Clue]) -> List<Html> {
   }
 
   for (column, place) in [(placed_column, "right place"), (misplaced_column, "wrong place")] {
-    parts.push(label(column, -21, 11, "Right bean,", :middle))
-    parts.push(label(column, -8, 11, place, :middle, bold: true))
+    parts.push(label(column, -21, 10, "Right bean,", :middle))
+    parts.push(label(column, -8, 10, place, :middle, bold: true))
   }
 
   for at, clue in given {

@@ -55,6 +55,7 @@ pub fn group(x: Int, y: Int, parts: List<Html>) -> Html {
   "<g transform=\"translate({x} {y})\">\n{parts}</g>\n"
 }
 
+// Leave room for DejaVu Sans, the usual stand-in for Arial, which is up to a quarter wider.
 pub fn label(
   x: Int,
   y: Int,

@@ -24,7 +24,7 @@ pub fn draw(card: Card) -> Text {
     parts.push(group(margin, 124 + at * panel_pitch, panel))
   }
 
-  parts.push(label(margin, 136 + puzzle.clues.size * panel_pitch, 13, hint(puzzle)))
+  parts.push(label(margin, 136 + puzzle.clues.size * panel_pitch, 11, hint(puzzle)))
   drawing.document(:a4, "Key: {card.title()}", parts)
 }
 
