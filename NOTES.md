@@ -2,10 +2,6 @@
 
 ## Open questions about the spec
 - May a used card's note name that same card, as in `hard 4: too hard 4 me`? The ticket refuses "another card". Here the line is accepted, since it names one card and none is lost.
-- May a head start make a clue needless? On about a third of cards the preferred bean would, though the card says "You'll need every clue!". Here rule 2 wins, and the next wrong bean that keeps it is crossed out.
-- What if every wrong bean would make a clue needless? Here that rare card gets no head start: no cross, no new words, and nothing added to its line in the list.
-- Does a head start count towards "too much" in rule 5? Here it doesn't, since that's measured alone and in the printed order. So beside the cross, a clue may rule out more than nine in ten of the rows left.
-- Should the order of preference be harder to spot? A pupil who knows it can take a crossed-out black bean in cup 1 as a sign that cup 1 is plain, and will often be right. The ticket's examples ask for that, so rule 7 is taken to allow it.
 
 ## Rules that must always hold
 1. Exactly one row fits all the clues on a card, and it's the hidden row.
@@ -38,7 +34,8 @@
 - A class set that's refused saves nothing and makes no folder. The first fault is reported: in the command line, then in each used file in the order given, then level by level. Within a used file, a wrong line comes before the set's being saved over it. Within a level, too few rows comes before running out of numbers.
 - A wrong line's message names its used file, and the line within that file.
 - Any repeated option but `--used` takes its last value.
-- `--head-start`, which only `card` and `class` take, crosses out the first wrong bean that leaves every clue needed: cups from the left, and within a cup plain, black, striped, spotted, half, starred.
+- `--head-start`, which only `card` and `class` take, crosses out the first wrong bean that leaves every clue needed: cups from the left, and within a cup plain, black, striped, spotted, half, starred. If no bean would, the card has no cross and no new words, and nothing is added to its line in the list.
+- Neither the hint nor rule 5's "too much" counts a head start. Rule 7 allows what a pupil could guess from the order of preference.
 - The key and the answer sheet don't show a head start, so a step of the hint may cross out only the bean that's crossed out already.
 - The list and `--level` have levels in lower case only.
 - In DejaVu Sans and in Liberation Sans, words overlap nothing, and stay 5 mm from the edges and the cutting lines. Labels on one line, such as "right place" and "wrong place", are at least 2 mm apart.

@@ -28,6 +28,10 @@ a colon is a note, and is ignored unless it names another card. Then the set is 
 lines may have run together. So a note can't have a level followed by a number: "too hard 4 me" is
 refused too.
 
+**Add to the used file with `>>`.** With `>` in its place, the shell empties the file before it's
+read, so the record is lost and old cards come again. **Runs at the same time mustn't share a used
+file or a folder,** or they may give out the same cards, or mix one set's cards with another's answers.
+
 `--head-start`, for `class` or `card`, crosses out one wrong bean in each card's cups, to show a new
 pupil how. The list names it, as in `easy 1: striped spotted black (cup 1 isn't plain)`. It's the
 first wrong bean that leaves every clue needed: cups from the left, and kinds in the legend's order.
@@ -91,8 +95,10 @@ bean crossed out, a clue may rule out under half of the rows or over nine in ten
 hint may cross out nothing.
 
 **Only tested:** that the search finds a card, that the levels have the sizes in the table, that each
-clue adds a cross to the key, the commands and saving, and the wording and drawing. Eight scripts,
-which need Python 3, read the finished pictures:
+clue adds a cross to the key, the commands and saving, and the wording and drawing. Used files are
+tested with generated names, spellings and line ends. Saving a class set is tested on a simulated
+disk, with a failure, a kill and a power cut at each step. Eight scripts, which need Python 3, read
+the finished pictures:
 - test/read_back.py solves 183 cards afresh. It checks each key's answer, counts, crosses, sentences,
   rows, bars and legend, and follows its printed hint to the answer. It also reads each card's
   instructions, and the numbers on its clues and columns.
