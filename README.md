@@ -19,8 +19,8 @@ Build it with `stet build`, which writes tmp/main. Then:
 `class` makes 1 to 120 cards that all hide different rows. It saves `cards.html`, with four cards to
 an A4 page, and `answers.html`, with 40 answers and hints to a page. Then it lists the cards, as in
 `easy 1: striped spotted black`. `--used` names a file of such lines, or of just `hard 24`, and the
-new set avoids those cards' rows too. Repeat `--used` to name more files, and all of them count. If a
-level has too few rows left, it says how many. If a save fails, no list is printed, and the folder
+new set avoids those cards' rows too. Repeat `--used` to name more files, and all of them count. If
+a level has too few rows left, it says how many. If a save fails, no list is printed, and the folder
 has either its old set or no `cards.html`.
 
 A used file may also name a card as it's printed, as in `Easy card 5`, in any capitals. What follows
@@ -30,7 +30,8 @@ refused too.
 
 **Add to the used file with `>>`.** With `>` in its place, the shell empties the file before it's
 read, so the record is lost and old cards come again. **Runs at the same time mustn't share a used
-file or a folder,** or they may give out the same cards, or mix one set's cards with another's answers.
+file or a folder,** or they may give out the same cards, or mix one set's cards with another's
+answers.
 
 `--head-start`, for `class` or `card`, crosses out one wrong bean in each card's cups, to show a new
 pupil how. The list names it, as in `easy 1: striped spotted black (cup 1 isn't plain)`. It's the
