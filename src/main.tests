@@ -77,6 +77,13 @@ test "a pack has its sheets, and a key for each card" with scenarios {
   })
 }
 
+test "a pack has medium cards unless it's told otherwise" with scenarios {
+  with_tool(() => {
+    expect run_command("pack sheets --number 3 --sheets 2")
+      == CommandResult { stdout: "Saved medium cards 3 to 10, and their keys.\n" }
+  })
+}
+
 test "a pack may end at the largest number, but not pass it" with scenarios {
   with_tool(() => {
     refused = CommandResult {
@@ -317,6 +324,11 @@ test "a head start is another bean, or none, where the first would make a clue n
       == listing(["easy 231: black plain spotted (cup 2 isn't black)"])
     expect run_command("class set --easy 1 -n 10785 --head-start")
       == run_command("class set --easy 1 -n 10785")
+    expect run_command("class set --easy 3 --number 10784 --head-start") == listing([
+      "easy 10784: black striped black (cup 1 isn't striped)",
+      "easy 10785: striped spotted black",
+      "easy 10786: black striped spotted (cup 1 isn't striped)",
+    ])
   })
 }
 
@@ -384,6 +396,23 @@ test "a wrong line is named by its file, and its place in that file" with scenar
   })
 }
 
+test "a wrong line's message has its file's name as it was typed" with scenarios {
+  name = each("week 1.txt", `a"b\c`)
+  with_tool(() => {
+    write_file(name, "soup\n")
+    expect refusal("--easy 1 --used '{name}'", 1)
+      == "beans: line 1 of the used file \"{name}\" isn't a level and a number\n"
+  })
+}
+
+test "a note may name its own line's card, or a number that no card has" with scenarios {
+  with_tool(() => {
+    write_file("used.txt", "hard 4: too hard 4 me\neasy 1: easy 0 mistakes\n")
+    expect run_command("class set --hard 2 --number 4 --used used.txt")
+      == listing(["hard 5: half starred striped spotted", "hard 6: striped black striped plain"])
+  })
+}
+
 test "a used file's line that names two cards is refused" with scenarios {
   with_tool(() => {
     write_file(
@@ -409,6 +438,24 @@ test "a line's second card is refused when it's named as it's printed" with scen
 test "a class set whose used file is missing is refused" with scenarios {
   with_tool(() => {
     expect refusal("--easy 4 --used lost.txt", 1).contains("lost.txt")
+  })
+}
+
+test "a missing used file is reported before the next one's wrong line" with scenarios {
+  with_tool(() => {
+    write_file("w2.txt", "tricky 4\n")
+    expect refusal("--easy 61 --number 1 --used lost.txt --used w2.txt", 1)
+      == "beans: \"lost.txt\": no such file or folder\n"
+  })
+}
+
+test "a used file's wrong line is reported before the set's being saved over it" with scenarios {
+  with_tool(() => {
+    write_file("set/cards.html", "easy 1\ntricky 4\n")
+    expect run_command("class set --easy 1 --number 1 --used set/cards.html") == CommandResult {
+      exit_code: 1,
+      stderr: "beans: line 2 of the used file \"set/cards.html\" isn't a level and a number\n",
+    }
   })
 }
 
