@@ -55,7 +55,7 @@ fn column_headings() -> List<Html> {
 fn entry(card: Card) -> List<Html> {
   middle = entry_height / 2
   [
-    label(name_column, middle + 5, 13, card.title()),
+    label(name_column, middle + 5, 13, card.name().title()),
     drawing.bean_row(row_column + 14, middle, bean_pitch, card.puzzle.hidden),
     label(hint_column, middle + 5, 14, key_picture.hint_order(card.puzzle)),
     rule(entry_height),

@@ -1,9 +1,9 @@
 import ./beans { Kind }
-import ./maker
+import ./helpers { card_of }
 
 test "there are 40 entries to a page, and each page names every kind" {
   (count, sizes) = each((1, [1, 0]), (40, [40, 0]), (41, [40, 1]), (80, [40, 40]))
-  cards = List.filled_by(count, at => maker.make(:easy, at + 1))
+  cards = List.filled_by(count, at => card_of(:easy, at + 1))
   pages = draw(cards).split_text("<svg ").list()[1..]
   expect pages.map(page => page.count("Easy card")) == sizes.filter(size => size > 0)
   for at, page in pages {
@@ -14,7 +14,7 @@ test "there are 40 entries to a page, and each page names every kind" {
 }
 
 test "an entry has its card's name, its row, and the order from its key" {
-  card = maker.make(:medium, 5)
+  card = card_of(:medium, 5)
   drawn = entry(card).map(part => copy part.text()).join("")
   expect drawn.contains(">Medium card 5<")
   expect drawn.split_text("href=\"#").list()[1..].map(rest => rest.cut('"').0)

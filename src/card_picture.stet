@@ -18,8 +18,8 @@ const misplaced_column = 334
 const table_height = 230
 
 pub fn draw(card: Card) -> Text {
-  drawn = face(card.title(), card.puzzle.level, card.puzzle.clues, card.head_start)
-  drawing.document(:a6, card.title(), drawn)
+  drawn = face(card.name().title(), card.puzzle.level, card.puzzle.clues, card.head_start)
+  drawing.document(:a6, card.name().title(), drawn)
 }
 
 // A web page with as many sheets as the cards need.
@@ -33,7 +33,7 @@ pub fn draw_sheet(cards: [Card]) -> Text {
 
   var parts = List<Html>()
   for at, card in cards {
-    drawn = face(card.title(), card.puzzle.level, card.puzzle.clues, card.head_start)
+    drawn = face(card.name().title(), card.puzzle.level, card.puzzle.clues, card.head_start)
     parts.push(group(at % 2 * Paper.a6.width, at / 2 * Paper.a6.height, drawn))
   }
 

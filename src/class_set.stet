@@ -1,16 +1,12 @@
 // Chooses cards for a class, so that no pupil can copy an answer.
 import ./beans { Row }
+import ./card_names { CardName, Number, number_after }
 import ./levels { Level }
-import ./maker { Card, Number, OutOfNumbers, hidden_row }
-
-// The level and number that are printed on a card.
-pub data CardName { level: Level, number: Number }
+import ./maker { Card, hidden_row }
 
 pub data Counts { easy: Size, medium: Size, hard: Size }
 
 pub data TooFewRows { level: Level, rows_left: Int }
-
-fn CardName.row(self) -> Row { hidden_row(@level, @number) }
 
 fn Counts.at(self, level: Level) -> Size {
   match level {
@@ -29,7 +25,7 @@ pub fn make(counts: Counts, first: Number, used: [CardName]) -> List<Card> {
 
   // So `card` and `key` can make any of them again.
   claim if succeeds {
-    every card in result { card == maker.make(card.puzzle.level, card.number) }
+    every card in result { card == maker.make(card.name()) }
   }
 
   claim if succeeds { result.size == counts.easy + counts.medium + counts.hard }
@@ -40,7 +36,7 @@ pub fn make(counts: Counts, first: Number, used: [CardName]) -> List<Card> {
     }
   }
 
-  choose(counts, first, used).map(name => maker.make(name.level, name.number))
+  choose(counts, first, used).map(maker.make)
 }
 
 fn choose(counts: Counts, first: Number, used: [CardName]) -> List<CardName> {
@@ -51,7 +47,7 @@ fn choose(counts: Counts, first: Number, used: [CardName]) -> List<CardName> {
 
   claim if succeeds { skips_just_repeats(result, first, used) }
 
-  var taken = Set.of(used.map(name => name.row())), chosen = List<CardName>()
+  var taken = Set.of(used.map(hidden_row)), chosen = List<CardName>()
   for done, level in Level.all {
     invariant chosen.size == Level.all[..done].sum(each => counts.at(each))
     invariant every at, name in chosen { name.level == counts.level_at(at) }
@@ -62,20 +58,21 @@ fn choose(counts: Counts, first: Number, used: [CardName]) -> List<CardName> {
     rows_left = maker.rows_to_hide(level).count(row => not taken.has(row))
     if rows_left < counts.at(level) { fail TooFewRows { level, rows_left } }
 
-    var number = first
+    var name = CardName { level, number: first }
     spec start = chosen.size
     for added in 0..counts.at(level) {
       invariant chosen.size == start + added
-      invariant every at, name in chosen { name.level == counts.level_at(at) }
+      invariant every at, each in chosen { each.level == counts.level_at(at) }
       invariant every row: Row { taken.has(row) == (hides(used, row) or hides(chosen, row)) }
       invariant skips_just_repeats(chosen, first, used)
-      invariant number >= first
-        and every passed in first..number { taken.has(hidden_row(level, passed)) }
+      invariant name.level == level and name.number >= first
+      invariant every number in first..name.number {
+        taken.has(hidden_row(CardName { level, number }))
+      }
 
-      number = next_free(level, number, taken)
-      name = CardName { level, number }
+      name = next_free(name, taken)
       proof one_more_card(chosen, name, first, used)
-      taken.add(name.row())
+      taken.add(hidden_row(name))
       chosen.push(name)
     }
   }
@@ -88,7 +85,7 @@ spec fn Counts.level_at(self, at: Int) -> Level {
 }
 
 spec fn hides(names: [CardName], row: Row) -> Bool {
-  any name in names { name.row() == row }
+  any name in names { hidden_row(name) == row }
 }
 
 spec fn skips_just_repeats(chosen: [CardName], first: Number, used: [CardName]) -> Bool {
@@ -98,10 +95,11 @@ spec fn skips_just_repeats(chosen: [CardName], first: Number, used: [CardName]) 
 // Counting up from `first`, this is the first card of its level whose row isn't used or chosen.
 spec fn is_first_free(name: CardName, first: Number, used: [CardName], chosen: [CardName]) -> Bool {
   name.number >= first
-    and not hides(used, name.row())
-    and not hides(chosen, name.row())
+    and not hides(used, hidden_row(name))
+    and not hides(chosen, hidden_row(name))
     and every passed in first..name.number {
-      hides(used, hidden_row(name.level, passed)) or hides(chosen, hidden_row(name.level, passed))
+      row = hidden_row(CardName { ..name, number: passed })
+      hides(used, row) or hides(chosen, row)
     }
 }
 
@@ -109,21 +107,24 @@ proof fn one_more_card(chosen: [CardName], name: CardName, first: Number, used: 
   require skips_just_repeats(chosen, first, used), is_first_free(name, first, used, chosen)
   claim skips_just_repeats(chosen + [name], first, used)
   claim every row: Row {
-    hides(chosen + [name], row) == (hides(chosen, row) or name.row() == row)
+    hides(chosen + [name], row) == (hides(chosen, row) or hidden_row(name) == row)
   }
 }
 
-// The first number from `start` on whose row isn't taken.
-fn next_free(level: Level, start: Number, taken: Set<Row>) -> Number {
-  claim if succeeds { result >= start and not taken.has(hidden_row(level, result)) }
+// Counting up from `start`, the first card of its level whose row isn't taken.
+fn next_free(start: CardName, taken: Set<Row>) -> CardName {
+  claim if succeeds { result.level == start.level }
   claim if succeeds {
-    every passed in start..result { taken.has(hidden_row(level, passed)) }
+    result.number >= start.number and not taken.has(hidden_row(result))
   }
 
-  var number = start
-  while taken.has(hidden_row(level, number)) {
-    number = number.checked_add(1) else fail OutOfNumbers {}
+  claim if succeeds {
+    every number in start.number..result.number {
+      taken.has(hidden_row(CardName { ..start, number }))
+    }
   }
 
-  number
+  var name = start
+  while taken.has(hidden_row(name)) { name.number = number_after(name.number, 1) }
+  name
 }

@@ -1,3 +1,6 @@
+import ./card_names { OutOfNumbers }
+import ./helpers { card_of }
+
 fn named(level: Level, numbers: [Number]) -> List<CardName> {
   numbers.map(number => CardName { level, number })
 }
@@ -11,7 +14,8 @@ fn counts_of(easy: Size = 0, medium: Size = 0, hard: Size = 0) -> Counts {
 }
 
 test "a card is passed over if its row is already chosen" {
-  expect hidden_row(:easy, 7) == hidden_row(:easy, 1)
+  expect hidden_row(CardName { level: :easy, number: 7 })
+    == hidden_row(CardName { level: :easy, number: 1 })
   expect choose(counts_of(easy: 8), 1, []) == named(:easy, [1, 2, 3, 4, 5, 6, 8, 9])
 }
 
@@ -63,16 +67,16 @@ test "a set may end at the largest number, but not pass it" {
 
 test "a set's cards are the ones that their levels and numbers give" {
   expect make(counts_of(2, 1), 6, named(:easy, [1]))
-    == [maker.make(:easy, 6), maker.make(:easy, 8), maker.make(:medium, 6)]
+    == [card_of(:easy, 6), card_of(:easy, 8), card_of(:medium, 6)]
 }
 
 // Takes each number in turn, and looks through all the cards so far for its row.
 fn choose_by_hand(wanted: [(Level, Int)], first: Number, used: [CardName]) -> List<CardName> {
-  var rows = used.map(name => hidden_row(name.level, name.number)), chosen = List<CardName>()
+  var rows = used.map(hidden_row), chosen = List<CardName>()
   for (level, count) in wanted {
     var number = first
     while chosen.count(name => name.level == level) < count {
-      row = hidden_row(level, number)
+      row = hidden_row(CardName { level, number })
       if not rows.has(row) {
         rows.push(row)
         chosen.push(CardName { level, number })

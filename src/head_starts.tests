@@ -1,9 +1,7 @@
-import ./helpers { solve_by_hand }
-import ./maker
+import ./card_names { Number }
+import ./helpers { card_of, solve_by_hand }
 
-fn start_for(level: Level, number: maker.Number) -> HeadStart? {
-  choose(maker.make(level, number).puzzle)
-}
+fn start_for(level: Level, number: Number) -> HeadStart? { choose(card_of(level, number).puzzle) }
 
 test "the first wrong bean in the leftmost cup is preferred" {
   expect start_for(:easy, 1) == HeadStart { cup: 0, kind: :plain }
@@ -39,7 +37,7 @@ fn choose_by_hand(puzzle: Puzzle) -> HeadStart? {
 test "the choice matches one that's made by hand" {
   (level, count) = each((Level.easy, 300), (:medium, 40), (:hard, 9))
   for number in 1..=count {
-    puzzle = maker.make(level, number).puzzle
+    puzzle = card_of(level, number).puzzle
     expect choose(puzzle) == choose_by_hand(puzzle)
   }
 }

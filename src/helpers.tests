@@ -1,6 +1,10 @@
 import ./beans { Kind, Row, Score }
+import ./card_names { CardName, Number }
 import ./clues { Clue }
 import ./levels { Level }
+import ./maker { Card }
+
+pub fn card_of(level: Level, number: Number) -> Card { maker.make(CardName { level, number }) }
 
 // Reads a row such as "aabc", where a is the first kind.
 pub fn row(letters: Str) -> Row { letters.bytes.map(letter => Kind.all[letter - 'a']) }

@@ -25,13 +25,13 @@ pub fn draw(card: Card) -> Text {
   }
 
   parts.push(label(margin, 136 + puzzle.clues.size * panel_pitch, 11, hint(puzzle)))
-  drawing.document(:a4, "Key: {card.title()}", parts)
+  drawing.document(:a4, "Key: {card.name().title()}", parts)
 }
 
 fn heading(card: Card) -> List<Html> {
   [
     label(margin, 48, 25, "Beans Under the Cups: the key", bold: true),
-    label(margin, 68, 14, card.title()),
+    label(margin, 68, 14, card.name().title()),
     drawing.legend(margin + 28 * card.puzzle.level.kind_count, 90, card.puzzle.level),
     label(590, 44, 14, "The hidden row", bold: true),
     drawing.bean_row(612, 72, 56, card.puzzle.hidden),

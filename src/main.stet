@@ -3,11 +3,12 @@ import file_details
 import io
 import system
 import ./answer_sheet
+import ./card_names { CardName, Number, OutOfNumbers, number_after }
 import ./card_picture { cards_per_sheet }
-import ./class_set { CardName, Counts, TooFewRows }
+import ./class_set { Counts, TooFewRows }
 import ./key_picture
 import ./levels { Level }
-import ./maker { Card, Number, OutOfNumbers }
+import ./maker { Card }
 import ./used_file { WrongLine }
 
 // A number that's picked at random is short enough to copy from a printed card.
@@ -87,7 +88,7 @@ fn deliver(svg: Str, out: cli.File?) { io.save_or_print(out?.path(), add => add(
 fn save_pack(folder: Path, options: PackOptions) {
   first = options.number else random_number()
   count = options.sheets.checked_mul(cards_per_sheet) else fail OutOfNumbers {}
-  last = first.checked_add(count - 1) else fail OutOfNumbers {}
+  last = number_after(first, count - 1)
 
   io.make_folders(folder)
   for sheet in 0..options.sheets {
@@ -99,7 +100,7 @@ fn save_pack(folder: Path, options: PackOptions) {
 
 // The keys are saved first, so that a run that's cut short leaves no card without one.
 fn save_sheet(folder: Path, level: Level, first: Number) {
-  cards = List.filled_by(cards_per_sheet, at => maker.make(level, first + at))
+  cards = List.filled_by(cards_per_sheet, at => maker.make(CardName { level, number: first + at }))
   for card in cards {
     io.save("{folder}/{level.name}-key-{card.number}.svg", key_picture.draw(card))
   }
@@ -171,11 +172,12 @@ fn list_line(card: Card) -> Text {
 fn run(command: Command) {
   match command {
     :card(options) => {
-      card = maker.make(options.level, options.number else random_number())
+      number = options.number else random_number()
+      card = maker.make(CardName { level: options.level, number })
       deliver(card_picture.draw(for_pupil(card, options.head_start)), options.out)
     }
     :key(options) => {
-      card = maker.make(options.level, options.number)
+      card = maker.make(CardName { level: options.level, number: options.number })
       deliver(key_picture.draw(card), options.out)
     }
     :pack(folder, options) => save_pack(folder.path(), options)

@@ -1,12 +1,13 @@
 // These tests run the real main on a simulated machine.
 import file_details
 import server/scenarios { CommandResult, main_host, read_file, run_command, write_file }
+import ./helpers { card_of }
 
 fn with_tool(scene: fn()) { scenarios.run(main, autostart: false, scene) }
 
 test "a card is printed, or saved" with scenarios {
   with_tool(() => {
-    svg = card_picture.draw(maker.make(:easy, 7))
+    svg = card_picture.draw(card_of(:easy, 7))
     expect run_command("card --level easy --number 7") == CommandResult { stdout: svg }
     expect run_command("card -l easy -n 7 -o card.svg") == CommandResult {}
     expect read_file("card.svg") == svg
@@ -15,7 +16,7 @@ test "a card is printed, or saved" with scenarios {
 
 test "a card with a head start is printed, or saved" with scenarios {
   with_tool(() => {
-    svg = card_picture.draw(maker.make(:hard, 2).with_head_start())
+    svg = card_picture.draw(card_of(:hard, 2).with_head_start())
     expect run_command("card --level hard --number 2 --head-start --out card.svg")
       == CommandResult {}
     expect read_file("card.svg") == svg
@@ -49,7 +50,7 @@ test "without a number, runs don't all give the same cards" with scenarios {
 
 test "a key is printed, or saved" with scenarios {
   with_tool(() => {
-    svg = key_picture.draw(maker.make(:easy, 7))
+    svg = key_picture.draw(card_of(:easy, 7))
     expect run_command("key --level easy --number 7") == CommandResult { stdout: svg }
     expect run_command("key -l easy -n 7 -o key.svg") == CommandResult {}
     expect read_file("key.svg") == svg
@@ -68,7 +69,7 @@ test "a pack has its sheets, and a key for each card" with scenarios {
     expect run_command("pack class -l easy -n 3 --sheets 2")
       == CommandResult { stdout: "Saved easy cards 3 to 10, and their keys.\n" }
 
-    cards = List.filled_by(8, at => maker.make(:easy, 3 + at))
+    cards = List.filled_by(8, at => card_of(:easy, 3 + at))
     expect read_file("class/easy-cards-3-6.svg") == card_picture.draw_sheet(cards[..4])
     expect read_file("class/easy-cards-7-10.svg") == card_picture.draw_sheet(cards[4..])
     for card in cards {
@@ -122,7 +123,7 @@ test "saving replaces a file of the same name" with scenarios {
   with_tool(() => {
     expect run_command("key -l easy -n 7 -o page.svg") == CommandResult {}
     expect run_command("card -l easy -n 7 -o page.svg") == CommandResult {}
-    expect read_file("page.svg") == card_picture.draw(maker.make(:easy, 7))
+    expect read_file("page.svg") == card_picture.draw(card_of(:easy, 7))
   })
 }
 
@@ -260,7 +261,7 @@ test "a class set saves its cards and answers, over any older ones" with scenari
     expect run_command("class new/set --easy 3 --medium 2 -n 6").exit_code == 0
 
     cards = [(Level.easy, 6), (:easy, 7), (:easy, 8), (:medium, 6), (:medium, 7)].map(
-      ((level, number)) => maker.make(level, number)
+      ((level, number)) => card_of(level, number)
     )
     expect read_file("new/set/cards.html") == card_picture.draw_sheets(cards)
     expect read_file("new/set/answers.html") == answer_sheet.draw(cards)
@@ -336,7 +337,7 @@ test "head starts go on a class set's cards, and leave its answer sheet as it wa
   with_tool(() => {
     expect run_command("class set --easy 1 --medium 1 -n 13 --head-start").exit_code == 0
 
-    cards = [maker.make(:easy, 13), maker.make(:medium, 13)]
+    cards = [card_of(:easy, 13), card_of(:medium, 13)]
     expect read_file("set/cards.html")
       == card_picture.draw_sheets(cards.map(card => card.with_head_start()))
     expect read_file("set/answers.html") == answer_sheet.draw(cards)
@@ -604,7 +605,7 @@ test "a new set keeps the link and the permissions that cards.html had" with sce
     main_host().run_function(() => file_details.chmod("f/monday.html", 0o600))
 
     expect run_command("class f --easy 1 -n 30").exit_code == 0
-    expect read_file("f/monday.html") == card_picture.draw_sheets([maker.make(:easy, 30)])
+    expect read_file("f/monday.html") == card_picture.draw_sheets([card_of(:easy, 30)])
     expect main_host().run_function(() => file_details.metadata("f/cards.html", true)?.mode)
       == 0o600
   })

@@ -1,6 +1,7 @@
 // Hides a row, and chooses guesses by how they shrink the rows that are still possible.
 import random
 import ./beans { Kind, Row, score }
+import ./card_names { CardName, Number }
 import ./choices { Choices, pencil_route }
 import ./clues { Clue, fits, fitting, one_more_clue }
 import ./head_starts { HeadStart }
@@ -10,41 +11,37 @@ import ./puzzles { Puzzle, leaves_enough, max_shrink, rows_left, scores_every_be
 // A clue divides the number of possible rows by at least this.
 const min_shrink = 2
 
-pub type Number = Int where it >= 1, "must be 1 or more"
-
-pub data OutOfNumbers {}
-
 pub data Card { number: Number, puzzle: Puzzle, head_start: HeadStart? = none }
 
-pub fn Card.title(self) -> Text { "{@puzzle.level.title} card {@number}" }
+pub fn Card.name(self) -> CardName { CardName { level: @puzzle.level, number: @number } }
 
 pub fn Card.with_head_start(self) -> Card {
   Card { ..self, head_start: head_starts.choose(@puzzle) }
 }
 
-// A level and a number always give the same card, so its key can be made later.
-pub fn make(level: Level, number: Number) -> Card {
-  claim result.number == number and result.puzzle.level == level
-  claim result.puzzle.hidden == hidden_row(level, number)
-  claim result.puzzle.clues.size == level.clue_count
-  claim halves_each_time(level, result.puzzle.clues)
+// A name always gives the same card, so its key can be made later.
+pub fn make(name: CardName) -> Card {
+  claim result.number == name.number and result.puzzle.level == name.level
+  claim result.puzzle.hidden == hidden_row(name)
+  claim result.puzzle.clues.size == name.level.clue_count
+  claim halves_each_time(name.level, result.puzzle.clues)
   claim any kind in result.puzzle.hidden { kind != result.puzzle.hidden[0] }
 
   // No card is made that its key would have no hint for.
-  claim pencil_route(level, result.puzzle.clues) is not none
+  claim pencil_route(name.level, result.puzzle.clues) is not none
 
-  var rng = generator(level, number)
-  hidden = hide(level, edit rng)
-  Card { number, puzzle: puzzle_for(level, hidden, edit rng) }
+  var rng = generator(name)
+  hidden = hide(name.level, edit rng)
+  Card { number: name.number, puzzle: puzzle_for(name.level, hidden, edit rng) }
 }
 
 // A card's answer, without the far slower search for its clues.
-pub fn hidden_row(level: Level, number: Number) -> Row {
-  var rng = generator(level, number)
-  hide(level, edit rng)
+pub fn hidden_row(name: CardName) -> Row {
+  var rng = generator(name)
+  hide(name.level, edit rng)
 }
 
-fn generator(level: Level, number: Number) -> random.Rng { random.stream(number, Int(level)) }
+fn generator(name: CardName) -> random.Rng { random.stream(name.number, Int(name.level)) }
 
 fn hide(level: Level, edit rng: random.Rng) -> Row {
   rng.choice(rows_to_hide(level)) else panic("a level has no rows")

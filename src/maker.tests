@@ -1,4 +1,4 @@
-import ./helpers { clue, row, solve_by_hand }
+import ./helpers { card_of, clue, row, solve_by_hand }
 
 fn check_rules(puzzle: Puzzle) {
   (level, given) = (puzzle.level, puzzle.clues)
@@ -21,7 +21,7 @@ fn check_rules(puzzle: Puzzle) {
 
 test "a card keeps every rule" {
   level = each(Level.all)
-  card = make(level, each(1, 2, 3, 4, 5, 99_999, Int.max_value()))
+  card = card_of(level, each(1, 2, 3, 4, 5, 99_999, Int.max_value()))
   expect card.puzzle.level == level
   check_rules(card.puzzle)
 }
@@ -37,19 +37,19 @@ test "clues are found for every way that kinds can repeat" {
 }
 
 test "a number always gives the same card, and the next gives another" {
-  expect make(:medium, 7) == make(:medium, 7)
-  expect make(:medium, 7).puzzle != make(:medium, 8).puzzle
+  expect card_of(:medium, 7) == card_of(:medium, 7)
+  expect card_of(:medium, 7).puzzle != card_of(:medium, 8).puzzle
 }
 
 test "any row may be hidden, unless it's all of one kind" {
-  hidden = Set.of(List.filled_by(600, at => make(:easy, at + 1).puzzle.hidden))
+  hidden = Set.of(List.filled_by(600, at => card_of(:easy, at + 1).puzzle.hidden))
   expect hidden.size == 60
   expect ["aaa", "bbb", "ccc", "ddd"].all(letters => not hidden.has(row(letters)))
 }
 
 test "a card's row can be found without its clues" {
   (level, number) = (each(Level.all), each(1, 24, Int.max_value()))
-  expect hidden_row(level, number) == make(level, number).puzzle.hidden
+  expect hidden_row(CardName { level, number }) == card_of(level, number).puzzle.hidden
 }
 
 test "the levels have 60, 252 and 1,290 rows to hide" {
@@ -59,10 +59,10 @@ test "the levels have 60, 252 and 1,290 rows to hide" {
 // If this fails, a card that a teacher has already printed would get the wrong key.
 // test/printed_cards.py pins many more.
 test "numbered cards stay as they were first printed" {
-  expect make(:easy, 7).puzzle.clues == [clue("dad", 0, 1), clue("acc", 0, 1), clue("ccc", 1, 0)]
-  expect make(:medium, 1).puzzle.clues
+  expect card_of(:easy, 7).puzzle.clues == [clue("dad", 0, 1), clue("acc", 0, 1), clue("ccc", 1, 0)]
+  expect card_of(:medium, 1).puzzle.clues
     == [clue("caac", 1, 0), clue("addb", 1, 1), clue("abcb", 1, 2), clue("dbad", 0, 2)]
-  expect make(:hard, 7).puzzle.clues == [
+  expect card_of(:hard, 7).puzzle.clues == [
     clue("dfbc", 0, 1),
     clue("cece", 0, 1),
     clue("ebac", 1, 1),

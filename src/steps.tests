@@ -1,6 +1,5 @@
-import ./helpers { clue, row, solve_by_hand }
+import ./helpers { card_of, clue, row, solve_by_hand }
 import ./levels { Level }
-import ./maker
 
 fn sample_step(at: Size) -> Step {
   given: List<Clue> = [clue("abc", 0, 3), clue("bdd", 1, 0)]
@@ -32,7 +31,7 @@ test "a cup that was settled earlier isn't mentioned again" {
 
 test "each step of a real card leaves the right rows, and has a finding" {
   level = each(Level.all)
-  puzzle = maker.make(level, each(1..6)).puzzle
+  puzzle = card_of(level, each(1..6)).puzzle
   for at in 0..puzzle.clues.size {
     step = Step.of(puzzle, at)
     expect step.before == solve_by_hand(level, puzzle.clues[..at])

@@ -1,7 +1,6 @@
 // Reads the teacher's list of the cards that have been handed out before.
-import ./class_set { CardName }
+import ./card_names { CardName, Number }
 import ./levels { Level }
-import ./maker { Number }
 
 pub table Problem | message: Str {
   not_a_card      | "isn't a level and a number"

@@ -1,3 +1,5 @@
+import ./helpers { card_of }
+
 const hard_24 = CardName { level: :hard, number: 24 }
 
 test "a line names a card, however it's spaced or ended" {
@@ -168,7 +170,7 @@ test "a card is known by any spelling, at the start of a line or in a note" (
 
 test "a card is known by the title that's printed on it" {
   level = each(Level.all)
-  expect parse(maker.make(level, 5).title()) == [CardName { level, number: 5 }]
+  expect parse(card_of(level, 5).name().title()) == [CardName { level, number: 5 }]
 }
 
 data Saved { has_byte_order_mark: Bool, names: List<CardName> }
