@@ -1,10 +1,12 @@
 // The sizes of card, and the rows that each could hide.
 import ./beans { Kind, Row, has_no_repeats }
 
-pub table Level | title: Str | cups: Size | kind_count: Size | clue_count: Size {
-  easy          | "Easy"     | 3          | 4                | 3
-  medium        | "Medium"   | 4          | 4                | 4
-  hard          | "Hard"     | 4          | 6                | 5
+// A level's stream picks its random numbers. Never change one, or the cards that are already
+// printed would get the wrong keys. The order of the rows is the order of a class set.
+pub table Level | title: Str | cups: Size | kind_count: Size | clue_count: Size | stream: Int {
+  easy          | "Easy"     | 3          | 4                | 3                | 0
+  medium        | "Medium"   | 4          | 4                | 4                | 1
+  hard          | "Hard"     | 4          | 6                | 5                | 2
 }
 
 pub fn Level.kinds(self) -> List<Kind> { copy Kind.all[..@kind_count] }

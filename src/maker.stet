@@ -41,7 +41,8 @@ pub fn hidden_row(name: CardName) -> Row {
   hide(name.level, edit rng)
 }
 
-fn generator(name: CardName) -> random.Rng { random.stream(name.number, Int(name.level)) }
+// Cards that are already printed depend on this seed, and on the order of every draw from it.
+fn generator(name: CardName) -> random.Rng { random.stream(name.number, name.level.stream) }
 
 fn hide(level: Level, edit rng: random.Rng) -> Row {
   rng.choice(rows_to_hide(level)) else panic("a level has no rows")
