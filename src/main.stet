@@ -1,7 +1,6 @@
 import cli
 import file_details
 import io
-import system
 import ./answer_sheet
 import ./card_names { CardName, Number, OutOfNumbers, number_after }
 import ./card_picture { cards_per_sheet }
@@ -9,7 +8,7 @@ import ./class_set { Counts, TooFewRows }
 import ./key_picture
 import ./levels { Level }
 import ./maker { Card }
-import ./used_file { WrongLine }
+import ./used_file { WouldBeReplaced, WrongLine }
 
 // A number that's picked at random is short enough to copy from a printed card.
 const max_random_number = 99_999
@@ -70,13 +69,6 @@ PackOptions is cli.Cli {
 
 ClassOptions is cli.Cli { number as "-n --number" }
 
-type UsedFileInTheWay {}
-type WrongUsedFile { name: Text, wrong: WrongLine }
-
-fn WrongUsedFile.message(self) -> Text {
-  "line {@wrong.line_number} of the used file \"{@name}\" {@wrong.problem.message}"
-}
-
 fn random_number() -> Number { 1 + Random.below(max_random_number) }
 
 fn for_pupil(card: Card, wants_head_start: Bool) -> Card {
@@ -113,7 +105,7 @@ fn answers_path(folder: Path) -> Path { "{folder}/answers.html" }
 fn cards_path(folder: Path) -> Path { "{folder}/cards.html" }
 
 fn save_class(folder: Path, options: ClassOptions) {
-  used = read_used(options.used, [answers_path(folder), cards_path(folder)])
+  used = used_file.read_all(options.used, [answers_path(folder), cards_path(folder)])
   counts = Counts { easy: options.easy, medium: options.medium, hard: options.hard }
   chosen = class_set.make(counts, options.number else random_number(), used)
   cards = chosen.map(card => for_pupil(card, options.head_start))
@@ -121,22 +113,6 @@ fn save_class(folder: Path, options: ClassOptions) {
   io.make_folders(folder)
   save_pages(folder, cards)
   for card in cards { Console.print(list_line(card)) }
-}
-
-// Each file is checked in full before the next is read, so that the first fault is reported.
-fn read_used(files: [cli.File], outputs: [Path]) -> List<CardName> {
-  var used = List<CardName>()
-  for file in files {
-    contents = io.read(file.path())
-    names = used_file.parse(contents) catch wrong {
-      fail WrongUsedFile { name: file.text(), wrong }
-    }
-
-    if outputs.any(output => io.is_same_file(file.path(), output)) { fail UsedFileInTheWay {} }
-    used.append(names)
-  }
-
-  used
 }
 
 // The old cards go before the answers change, and the new ones appear last, so however this ends,
@@ -191,8 +167,8 @@ fn main() -> u8 {
     return match e {
       io.Error(problem) => io.report(1, "beans: {problem}")
       OutOfNumbers(_) => io.report(2, "beans: the last card's number would be too large")
-      UsedFileInTheWay(_) => io.report(2, "beans: saving the set would replace the used file")
-      WrongUsedFile(file) => io.report(1, "beans: {system.unquoted_line(file.message())}")
+      WouldBeReplaced(_) => io.report(2, "beans: saving the set would replace the used file")
+      WrongLine(wrong) => io.report(1, "beans: {wrong}")
       TooFewRows(few) => io.report(
         1,
         "beans: too few rows are left: {few.level.name} can still give {few.rows_left}",

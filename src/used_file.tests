@@ -2,6 +2,8 @@ import ./helpers { card_of }
 
 const hard_24 = CardName { level: :hard, number: 24 }
 
+fn names_in(contents: [u8]) -> List<CardName> { parse("used.txt", contents) }
+
 test "a line names a card, however it's spaced or ended" {
   contents = each(
     "hard 24",
@@ -11,15 +13,15 @@ test "a line names a card, however it's spaced or ended" {
     "\u{feff}hard 24\r\n",
   )
 
-  expect parse(contents) == [hard_24]
+  expect names_in(contents) == [hard_24]
 }
 
 test "a note that names no other card is ignored" {
-  expect parse(each("hard 24:", "hard 24 : easy: 1 soup", "hard 24: black black")) == [hard_24]
-  expect parse(concat(["hard 24: Zo", [0xeb], "\n"])) == [hard_24]
+  expect names_in(each("hard 24:", "hard 24 : easy: 1 soup", "hard 24: black black")) == [hard_24]
+  expect names_in(concat(["hard 24: Zo", [0xeb], "\n"])) == [hard_24]
 
   note = each("hard 24 again", "easy1", "easy, 1", "hardly 5", "easy 0", "easy 9223372036854775808")
-  expect parse("hard 24: {note}") == [hard_24]
+  expect names_in("hard 24: {note}") == [hard_24]
 }
 
 test "a note that names another card is refused" {
@@ -33,15 +35,16 @@ test "a note that names another card is refused" {
     " hard 0, hard easy 1st",
   )
 
-  expect parse("easy 1\r\r\nhard 24:{note}\nsoup") fails WrongLine {
+  expect names_in("easy 1\r\r\nhard 24:{note}\nsoup") fails WrongLine {
+    file_name: "used.txt",
     line_number: 3,
     problem: :two_cards,
   }
 }
 
 test "a file may be empty, or repeat a card" {
-  expect parse(each("", "\n", "\u{feff}")) == []
-  expect parse("hard 24\nhard 24") == [hard_24, hard_24]
+  expect names_in(each("", "\n", "\u{feff}")) == []
+  expect names_in("hard 24\nhard 24") == [hard_24, hard_24]
 }
 
 test "any other line is refused, by its place in the file" {
@@ -68,14 +71,16 @@ test "any other line is refused, by its place in the file" {
     "medium 9223372036854775808",
   )
 
-  expect parse("easy 1\r\n\n{wrong}\nsoup\n") fails WrongLine {
+  expect names_in("easy 1\r\n\n{wrong}\nsoup\n") fails WrongLine {
+    file_name: "used.txt",
     line_number: 3,
     problem: :not_a_card,
   }
 }
 
 test "a line that isn't text is refused" {
-  expect parse(concat(["easy 1\nhard 2", [0xff], "4"])) fails WrongLine {
+  expect names_in(concat(["easy 1\nhard 2", [0xff], "4"])) fails WrongLine {
+    file_name: "used.txt",
     line_number: 2,
     problem: :not_a_card,
   }
@@ -83,7 +88,7 @@ test "a line that isn't text is refused" {
 
 test "any cards are read back" (names: List<CardName>) {
   lines = names.map(name => "{name.level.name} {name.number}: plain black plain\n")
-  expect parse(lines.join("")) == names
+  expect names_in(lines.join("")) == names
 }
 
 table Note   | words: Str {
@@ -112,7 +117,7 @@ fn Entry.text(self) -> Text {
 }
 
 fn refused_line(contents: Str) -> Int? {
-  _ = parse(contents) catch wrong { return wrong.line_number }
+  _ = names_in(contents) catch wrong { return wrong.line_number }
   none
 }
 
@@ -137,7 +142,7 @@ test "however entries run together, each card is read or its line is refused" (
     if entry.ending.line_count > 0 { first_on_line = none }
   }
 
-  expect parse(contents) == names
+  expect names_in(contents) == names
 }
 
 table Gap | text: Str {
@@ -164,13 +169,13 @@ test "a card is known by any spelling, at the start of a line or in a note" (
   spelling: Spelling,
 ) {
   spelled = spelling.of(name)
-  expect parse(spelled) == [name] and parse("{spelled}: lost") == [name]
+  expect names_in(spelled) == [name] and names_in("{spelled}: lost") == [name]
   expect refused_line("hard 24: black{spelled}") == if name == hard_24 { none } else { 1 }
 }
 
 test "a card is known by the title that's printed on it" {
   level = each(Level.all)
-  expect parse(card_of(level, 5).name().title()) == [CardName { level, number: 5 }]
+  expect names_in(card_of(level, 5).name().title()) == [CardName { level, number: 5 }]
 }
 
 data Saved { has_byte_order_mark: Bool, names: List<CardName> }
@@ -182,5 +187,5 @@ test "files that are joined name all their cards" (files: List<Saved>) {
     for name in file.names { joined.add("{name.level.name} {name.number}\r\n") }
   }
 
-  expect parse(joined) == files.flat_map(file => file.names)
+  expect names_in(joined) == files.flat_map(file => file.names)
 }
