@@ -1,13 +1,14 @@
 import cli
-import file_details
 import io
-import ./answer_sheet
-import ./card_names { CardName, Number, OutOfNumbers, number_after }
-import ./card_picture { cards_per_sheet }
+import ./card_names { CardName, Number, OutOfNumbers }
+import ./card_picture
+import ./class_folder
+import ./class_list { list_line }
 import ./class_set { Counts, TooFewRows }
 import ./key_picture
 import ./levels { Level }
 import ./maker { Card }
+import ./packs { SheetCount }
 import ./used_file { WouldBeReplaced, WrongLine }
 
 // A number that's picked at random is short enough to copy from a printed card.
@@ -33,8 +34,6 @@ data KeyOptions {
   number: Number,  // the number that's printed on the card
   out: cli.File?,  // save it here, and don't print it
 }
-
-type SheetCount = Int where it >= 1, "must be 1 or more"
 
 data PackOptions {
   level: Level = :medium,  // how hard the cards are
@@ -77,87 +76,41 @@ fn for_pupil(card: Card, wants_head_start: Bool) -> Card {
 
 fn deliver(svg: Str, out: cli.File?) { io.save_or_print(out?.path(), add => add(svg)) }
 
-fn save_pack(folder: Path, options: PackOptions) {
+fn run_card(options: CardOptions) {
+  card = maker.make(CardName { level: options.level, number: options.number else random_number() })
+  deliver(card_picture.draw(for_pupil(card, options.head_start)), options.out)
+}
+
+fn run_key(options: KeyOptions) {
+  card = maker.make(CardName { level: options.level, number: options.number })
+  deliver(key_picture.draw(card), options.out)
+}
+
+fn run_pack(folder: Path, options: PackOptions) {
   first = options.number else random_number()
-  count = options.sheets.checked_mul(cards_per_sheet) else fail OutOfNumbers {}
-  last = number_after(first, count - 1)
-
-  io.make_folders(folder)
-  for sheet in 0..options.sheets {
-    save_sheet(folder, options.level, first + sheet * cards_per_sheet)
-  }
-
+  last = packs.save(folder, options.level, first, options.sheets)
   Console.print("Saved {options.level.name} cards {first} to {last}, and their keys.")
 }
 
-// The keys are saved first, so that a run that's cut short leaves no card without one.
-fn save_sheet(folder: Path, level: Level, first: Number) {
-  cards = List.filled_by(cards_per_sheet, at => maker.make(CardName { level, number: first + at }))
-  for card in cards {
-    io.save("{folder}/{level.name}-key-{card.number}.svg", key_picture.draw(card))
-  }
-
-  last = first + (cards_per_sheet - 1)
-  io.save("{folder}/{level.name}-cards-{first}-{last}.svg", card_picture.draw_sheet(cards))
-}
-
-fn answers_path(folder: Path) -> Path { "{folder}/answers.html" }
-fn cards_path(folder: Path) -> Path { "{folder}/cards.html" }
-
-fn save_class(folder: Path, options: ClassOptions) {
-  used = used_file.read_all(options.used, [answers_path(folder), cards_path(folder)])
-  counts = Counts { easy: options.easy, medium: options.medium, hard: options.hard }
-  chosen = class_set.make(counts, options.number else random_number(), used)
-  cards = chosen.map(card => for_pupil(card, options.head_start))
-
-  io.make_folders(folder)
-  save_pages(folder, cards)
+fn run_class(folder: Path, options: ClassOptions) {
+  used = used_file.read_all(options.used, class_folder.page_paths(folder))
+  cards = class_cards(options, used)
+  class_folder.save(folder, cards)
   for card in cards { Console.print(list_line(card)) }
 }
 
-// The old cards go before the answers change, and the new ones appear last, so however this ends,
-// no cards are beside another set's answers. Their save begins first, so that cards.html keeps its
-// permissions, and one that may not be replaced isn't removed.
-fn save_pages(folder: Path, cards: [Card]) {
-  var has_new_answers = false
-  io.save_with(cards_path(folder), add => {
-    add(card_picture.draw_sheets(cards))
-    remove_cards(folder)
-    io.save(answers_path(folder), answer_sheet.draw(cards))
-    has_new_answers = true
-  }) catch e {
-    // A save can fail once its file is in place, and these cards won't be listed.
-    if has_new_answers { remove_cards(folder) }
-    fail e
-  }
-}
-
-// If cards.html is a link, this removes the file that it leads to, which is the one that's saved.
-fn remove_cards(folder: Path) {
-  if io.stat(cards_path(folder)) is none { return }
-  io.remove(file_details.resolve_inside(folder, "cards.html", :follow))
-}
-
-fn list_line(card: Card) -> Text {
-  row = card.puzzle.hidden.map(kind => kind.name).join(" ")
-  line = "{card.puzzle.level.name} {card.number}: {row}"
-  start = card.head_start else return line
-  "{line} (cup {start.cup + 1} isn't {start.kind.name})"
+fn class_cards(options: ClassOptions, used: [CardName]) -> List<Card> {
+  counts = Counts { easy: options.easy, medium: options.medium, hard: options.hard }
+  chosen = class_set.make(counts, options.number else random_number(), used)
+  chosen.map(card => for_pupil(card, options.head_start))
 }
 
 fn run(command: Command) {
   match command {
-    :card(options) => {
-      number = options.number else random_number()
-      card = maker.make(CardName { level: options.level, number })
-      deliver(card_picture.draw(for_pupil(card, options.head_start)), options.out)
-    }
-    :key(options) => {
-      card = maker.make(CardName { level: options.level, number: options.number })
-      deliver(key_picture.draw(card), options.out)
-    }
-    :pack(folder, options) => save_pack(folder.path(), options)
-    :class(folder, options) => save_class(folder.path(), options)
+    :card(options) => run_card(options)
+    :key(options) => run_key(options)
+    :pack(folder, options) => run_pack(folder.path(), options)
+    :class(folder, options) => run_class(folder.path(), options)
   }
 }
 

@@ -1,6 +1,7 @@
 // These tests run the real main on a simulated machine.
 import file_details
 import server/scenarios { CommandResult, main_host, read_file, run_command, write_file }
+import ./answer_sheet
 import ./helpers { card_of }
 
 fn with_tool(scene: fn()) { scenarios.run(main, autostart: false, scene) }
