@@ -7,6 +7,7 @@ import ./levels { Level }
 import ./maker { Card }
 import ./puzzles { Puzzle }
 import ./steps { Step }
+import ../hints
 
 const margin = 30
 const padding = 14
@@ -45,22 +46,8 @@ fn heading(card: Card) -> List<Html> {
   ]
 }
 
-fn route_to_answer(puzzle: Puzzle) -> List<Int> {
-  // A pupil who follows the hint is left with the hidden row, and no other.
-  claim open_after(puzzle.level.rows(), puzzle.clues, result) == [puzzle.hidden]
-
-  route = pencil_route(puzzle.level, puzzle.clues) else panic("a card needs guesswork")
-  proof answer_stays_open(puzzle.level.rows(), puzzle.clues, route, puzzle.hidden)
-  route
-}
-
-// The numbers of the clues to use, as in "2, 1, 3, 2".
-pub fn hint_order(puzzle: Puzzle) -> Text {
-  route_to_answer(puzzle).map(at => "{at + 1}").join(", ")
-}
-
 fn hint(puzzle: Puzzle) -> Text {
-  order = hint_order(puzzle)
+  order = hints.hint_order(puzzle)
   "Hint for a pupil who is stuck: cross out beans with one clue at a time, in the order {order}."
 }
 
