@@ -17,10 +17,7 @@ const placed_column = 254
 const misplaced_column = 334
 const table_height = 230
 
-pub fn draw(card: Card) -> Text {
-  drawn = face(card.name().title(), card.puzzle.level, card.puzzle.clues, card.head_start)
-  drawing.document(:a6, card.name().title(), drawn)
-}
+pub fn draw(card: Card) -> Text { drawing.document(:a6, card.name().title(), face_of(card)) }
 
 // A web page with as many sheets as the cards need.
 pub fn draw_sheets(cards: [Card]) -> Text {
@@ -33,13 +30,16 @@ pub fn draw_sheet(cards: [Card]) -> Text {
 
   var parts = List<Html>()
   for at, card in cards {
-    drawn = face(card.name().title(), card.puzzle.level, card.puzzle.clues, card.head_start)
-    parts.push(group(at % 2 * Paper.a6.width, at / 2 * Paper.a6.height, drawn))
+    parts.push(group(at % 2 * Paper.a6.width, at / 2 * Paper.a6.height, face_of(card)))
   }
 
   cuts = "M{Paper.a6.width} 0V{Paper.a4.height}M0 {Paper.a6.height}H{Paper.a4.width}"
   parts.push("<path d=\"{cuts}\" stroke=\"#a89c8c\" stroke-dasharray=\"8 6\"/>\n")
   drawing.document(:a4, "Beans Under the Cups", parts)
+}
+
+fn face_of(card: Card) -> List<Html> {
+  face(card.name().title(), card.puzzle.level, card.puzzle.clues, card.head_start)
 }
 
 // This isn't given the hidden row, so it can't show it.
@@ -58,7 +58,7 @@ fn face(title: Str, level: Level, given: [Clue], head_start: HeadStart?) -> List
     group(margin, 150, clue_table(level, given)),
     cup_instructions(head_start),
     drawing.cups(center, 410, level, (cup, kind) => {
-      if head_start == (HeadStart { cup, kind }) { :just_ruled_out } else { :possible }
+      if head_start == (HeadStart { cup, kind }) { :bold_cross } else { :unmarked }
     }),
     drawing.legend(center, 546, level),
   ]

@@ -3,10 +3,10 @@
 import markup
 import ./beans { Kind }
 import ./levels { Level }
-import ./steps { Verdict }
 
 const shapes: Html = embed "shapes.svg"
 const units_per_mm = 4
+const legend_pitch = 56
 
 pub table Paper | width: Int | height: Int {
   a4            | 840        | 1188
@@ -14,6 +14,7 @@ pub table Paper | width: Int | height: Int {
 }
 
 pub type Anchor = start | middle | end
+pub type Mark = unmarked | bold_cross | faint_cross
 
 // The page rule stops a browser from adding margins, which would print a sheet on two pages.
 pub fn document(paper: Paper, title: Str, parts: List<Html>) -> Text {
@@ -88,11 +89,13 @@ pub fn bean_row(x: Int, y: Int, pitch: Int, row: [Kind]) -> Html {
   )
 }
 
-// The level's kinds of bean, with a name below each.
+pub fn legend_width(level: Level) -> Int { level.kind_count * legend_pitch }
+
+// The level's kinds of bean, centered on x, with a name below each.
 pub fn legend(x: Int, y: Int, level: Level) -> Html {
   var parts = List<Html>()
   for at, kind in level.kinds() {
-    center = centered(at, level.kind_count, 56)
+    center = centered(at, level.kind_count, legend_pitch)
     parts.push(shape(kind.name, center, 0, 0.6))
     parts.push(label(center, 22, 11, kind.name, :middle))
   }
@@ -101,7 +104,7 @@ pub fn legend(x: Int, y: Int, level: Level) -> Html {
 }
 
 // The row of cups, centered on x, each with every kind of bean that it might hide.
-pub fn cups(x: Int, y: Int, level: Level, verdict_on: fn(Int, Kind) -> Verdict) -> Html {
+pub fn cups(x: Int, y: Int, level: Level, mark_on: fn(Int, Kind) -> Mark) -> Html {
   line_count = level.kind_count.ceil_div(2)
   var drawn = List<Html>()
   for cup in 0..level.cups {
@@ -111,7 +114,7 @@ pub fn cups(x: Int, y: Int, level: Level, verdict_on: fn(Int, Kind) -> Verdict) 
     ]
     for at, kind in level.kinds() {
       bean_y = 65 + centered(at / 2, line_count, 80 / line_count)
-      parts.push(marked_bean(centered(at % 2, 2, 34), bean_y, kind, verdict_on(cup, kind)))
+      parts.push(marked_bean(centered(at % 2, 2, 34), bean_y, kind, mark_on(cup, kind)))
     }
 
     drawn.push(group(centered(cup, level.cups, 94), 0, parts))
@@ -120,13 +123,13 @@ pub fn cups(x: Int, y: Int, level: Level, verdict_on: fn(Int, Kind) -> Verdict) 
   group(x, y, drawn)
 }
 
-fn marked_bean(x: Int, y: Int, kind: Kind, verdict: Verdict) -> Html {
+fn marked_bean(x: Int, y: Int, kind: Kind, mark: Mark) -> Html {
   scale = 0.72
   bean = shape(kind.name, x, y, scale)
-  match verdict {
-    :possible => bean
-    :just_ruled_out => "<g opacity=\"0.4\">{bean}</g>{shape("cross", x, y, scale)}"
-    :ruled_out_before => "<g opacity=\"0.18\">{bean}{shape("cross", x, y, scale)}</g>"
+  match mark {
+    :unmarked => bean
+    :bold_cross => "<g opacity=\"0.4\">{bean}</g>{shape("cross", x, y, scale)}"
+    :faint_cross => "<g opacity=\"0.18\">{bean}{shape("cross", x, y, scale)}</g>"
   }
 }
 

@@ -2,11 +2,11 @@
 import markup
 import ./beans { Row }
 import ./choices { answer_stays_open, open_after, pencil_route }
-import ./drawing { Paper, group, label }
+import ./drawing { Mark, Paper, group, label }
 import ./levels { Level }
 import ./maker { Card }
 import ./puzzles { Puzzle }
-import ./steps { Step }
+import ./steps { Step, Verdict }
 import ../hints
 
 const margin = 30
@@ -30,10 +30,11 @@ pub fn draw(card: Card) -> Text {
 }
 
 fn heading(card: Card) -> List<Html> {
+  level = card.puzzle.level
   [
     label(margin, 48, 25, "Beans Under the Cups: the key", bold: true),
     label(margin, 68, 14, card.name().title()),
-    drawing.legend(margin + 28 * card.puzzle.level.kind_count, 90, card.puzzle.level),
+    drawing.legend(margin + drawing.legend_width(level) / 2, 90, level),
     label(590, 44, 14, "The hidden row", bold: true),
     drawing.bean_row(612, 72, 56, card.puzzle.hidden),
     label(
@@ -59,7 +60,7 @@ fn step_panel(level: Level, number: Int, step: Step) -> List<Html> {
     label(250, 20, 12, "{step.clue.marks.placed} in the right place"),
     label(250, 35, 12, "{step.clue.marks.misplaced} in the wrong place"),
     label(padding, 58, 14, tally(step), bold: true),
-    drawing.cups(582, 9, level, (cup, kind) => step.verdict(cup, kind)),
+    drawing.cups(582, 9, level, (cup, kind) => mark_for(step.verdict(cup, kind))),
     group(padding, 148, strip(step)),
   ]
 
@@ -71,6 +72,12 @@ fn step_panel(level: Level, number: Int, step: Step) -> List<Html> {
   }
 
   parts
+}
+
+table mark_for(verdict: Verdict) -> Mark {
+  :possible         => :unmarked
+  :just_ruled_out   => :bold_cross
+  :ruled_out_before => :faint_cross
 }
 
 fn tally(step: Step) -> Text {
