@@ -6,6 +6,9 @@ import ./helpers { card_of }
 
 fn with_tool(scene: fn()) { scenarios.run(main, autostart: false, scene) }
 
+// Puts a folder where the file would go, so that its save fails.
+fn block_save(path: Str) { write_file("{path}/note.txt", "in the way") }
+
 test "a card is printed, or saved" with scenarios {
   with_tool(() => {
     svg = card_picture.draw(card_of(:easy, 7))
@@ -42,7 +45,7 @@ test "a random card shows the number that makes it again" with scenarios {
 }
 
 test "without a number, runs don't all give the same cards" with scenarios {
-  arguments = each("card -l easy", "pack class -l easy", "class set --easy 1")
+  arguments = each("card -l easy", "pack sheets -l easy", "class set --easy 1")
   with_tool(() => {
     outputs = List.filled_by(4, _ => run_command(arguments).stdout)
     expect Set.of(outputs).size > 1
@@ -67,14 +70,14 @@ test "a key needs both the level and the number, so that it isn't another card's
 
 test "a pack has its sheets, and a key for each card" with scenarios {
   with_tool(() => {
-    expect run_command("pack class -l easy -n 3 --sheets 2")
+    expect run_command("pack sheets -l easy -n 3 --sheets 2")
       == CommandResult { stdout: "Saved easy cards 3 to 10, and their keys.\n" }
 
     cards = List.filled_by(8, at => card_of(:easy, 3 + at))
-    expect read_file("class/easy-cards-3-6.svg") == card_picture.draw_sheet(cards[..4])
-    expect read_file("class/easy-cards-7-10.svg") == card_picture.draw_sheet(cards[4..])
+    expect read_file("sheets/easy-cards-3-6.svg") == card_picture.draw_sheet(cards[..4])
+    expect read_file("sheets/easy-cards-7-10.svg") == card_picture.draw_sheet(cards[4..])
     for card in cards {
-      expect read_file("class/easy-key-{card.number}.svg") == key_picture.draw(card)
+      expect read_file("sheets/easy-key-{card.number}.svg") == key_picture.draw(card)
     }
   })
 }
@@ -93,30 +96,29 @@ test "a pack may end at the largest number, but not pass it" with scenarios {
       stderr: "beans: the last card's number would be too large\n",
     }
 
-    expect run_command("pack class -l easy -n {Int.max_value() - 3}").exit_code == 0
-    expect run_command("pack class -n {Int.max_value() - 2}") == refused
-    expect run_command("pack class --sheets {Int.max_value()}") == refused
-    expect run_command("pack class --sheets 0").exit_code == 2
+    expect run_command("pack sheets -l easy -n {Int.max_value() - 3}").exit_code == 0
+    expect run_command("pack sheets -n {Int.max_value() - 2}") == refused
+    expect run_command("pack sheets --sheets {Int.max_value()}") == refused
+    expect run_command("pack sheets --sheets 0").exit_code == 2
   })
 }
 
 test "a pack that can't be saved says so" with scenarios {
   with_tool(() => {
-    write_file("class", "a register")
-    failed = run_command("pack class")
-    expect failed.exit_code == 1 and failed.stdout == "" and failed.stderr.contains("class")
-    expect read_file("class") == "a register"
+    write_file("sheets", "a register")
+    failed = run_command("pack sheets")
+    expect failed.exit_code == 1 and failed.stdout == "" and failed.stderr.contains("sheets")
+    expect read_file("sheets") == "a register"
   })
 }
 
 test "a pack that stops partway leaves no card without its key" with scenarios {
   blocked = each(5..=8)
   with_tool(() => {
-    // A folder with the key's name makes its save fail.
-    expect run_command("pack class/easy-key-{blocked}.svg -l easy").exit_code == 0
-    expect run_command("pack class -l easy -n 1 --sheets 2").exit_code == 1
-    expect read_file("class/easy-cards-1-4.svg") is not none
-    expect read_file("class/easy-cards-5-8.svg") is none
+    block_save("sheets/easy-key-{blocked}.svg")
+    expect run_command("pack sheets -l easy -n 1 --sheets 2").exit_code == 1
+    expect read_file("sheets/easy-cards-1-4.svg") is not none
+    expect read_file("sheets/easy-cards-5-8.svg") is none
   })
 }
 
@@ -415,25 +417,19 @@ test "a note may name its own line's card, or a number that no card has" with sc
   })
 }
 
-test "a used file's line that names two cards is refused" with scenarios {
-  with_tool(() => {
-    write_file(
-      "used.txt",
+test "a line that names two cards is refused, as they're listed or printed" with scenarios {
+  (used, line_number) = each(
+    (
       "easy 5\r\neasy 1: striped spotted blackeasy 2: plain black spotted\neasy 3: striped spotted plain\n",
-    )
-    expect refusal("--easy 2 --number 1 --used used.txt", 1)
-      == "beans: line 2 of the used file \"used.txt\" names two cards\n"
-  })
-}
+      2,
+    ),
+    ("easy 3\r\reasy 1: striped spotted black (cup 1 isn't plain)Easy card 2\r", 3),
+  )
 
-test "a line's second card is refused when it's named as it's printed" with scenarios {
   with_tool(() => {
-    write_file(
-      "used.txt",
-      "easy 3\r\reasy 1: striped spotted black (cup 1 isn't plain)Easy card 2\r",
-    )
+    write_file("used.txt", used)
     expect refusal("--easy 2 --number 1 --used used.txt", 1)
-      == "beans: line 3 of the used file \"used.txt\" names two cards\n"
+      == "beans: line {line_number} of the used file \"used.txt\" names two cards\n"
   })
 }
 
@@ -461,26 +457,18 @@ test "a used file's wrong line is reported before the set's being saved over it"
   })
 }
 
-test "a class set isn't saved over its used file" with scenarios {
+test "a class set isn't saved over its used file, alone or the first of two" with scenarios {
   (name, other) = each(("cards.html", "answers.html"), ("answers.html", "cards.html"))
+  arguments = each("--used ./set/{name}", "--number 1 --used set/{name} --used w2.txt")
   with_tool(() => {
     write_file("set/{name}", "easy 1\n")
-    expect run_command("class set --easy 1 --used ./set/{name}") == CommandResult {
+    write_file("w2.txt", "easy 3: striped spotted plain\neasy 4: black plain plain\n")
+    expect run_command("class set --easy 1 {arguments}") == CommandResult {
       exit_code: 2,
       stderr: "beans: saving the set would replace the used file\n",
     }
 
     expect read_file("set/{name}") == "easy 1\n" and read_file("set/{other}") is none
-  })
-}
-
-test "a class set isn't saved over the first of two used files" with scenarios {
-  with_tool(() => {
-    write_file("set/answers.html", "easy 1\n")
-    write_file("w2.txt", "easy 3: striped spotted plain\neasy 4: black plain plain\n")
-    refused = run_command("class set --easy 1 --number 1 --used set/answers.html --used w2.txt")
-    expect refused.exit_code == 2 and refused.stdout == ""
-    expect read_file("set/answers.html") == "easy 1\n"
   })
 }
 
@@ -539,7 +527,7 @@ test "a class set that can't be saved prints no list, and leaves no card without
     with scenarios {
   blocked = each("answers.html", "cards.html")
   with_tool(() => {
-    write_file("set/{blocked}/note.txt", "A folder with the file's name makes its save fail.")
+    block_save("set/{blocked}")
     failed = run_command("class set --easy 4")
     expect failed.exit_code == 1 and failed.stdout == "" and failed.stderr.contains(blocked)
     expect read_file("set/cards.html") is none and read_file("set/answers.html") is none

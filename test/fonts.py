@@ -82,10 +82,10 @@ def all_pictures():
     for first in (1, 2**63 - 1000):
         for level in LEVELS:
             yield run("card", "-l", level, "-n", first).decode()
-            run("pack", "class", "-l", level, "-n", first)
+            run("pack", "sheets", "-l", level, "-n", first)
         run("class", "set", "--easy=2", "--medium=2", "--hard=2", "-n", first, "--head-start")
         yield from pictures_in("set/cards.html") + pictures_in("set/answers.html")
-    for path in Path("class").iterdir():
+    for path in Path("sheets").iterdir():
         yield path.read_text("utf-8")
 
 

@@ -46,7 +46,7 @@ for level, (cups, kinds, _) in LEVELS.items():
 
     sheets = []
     for at in range(0, len(cards), 4):
-        svg = Path(f"class/{level}-cards-{at + 1}-{at + 4}.svg").read_bytes().decode()
+        svg = Path(f"sheets/{level}-cards-{at + 1}-{at + 4}.svg").read_bytes().decode()
         sheets.append(blanked(svg, cards[at : at + 4]))
     expect_alike(sheets)
 

@@ -38,7 +38,7 @@ def check(svg, paper):
         assert digest(drawing) == PATTERNS[kind], f"the {kind} bean is now {digest(drawing)}"
 
 
-run("pack", "class", "-l", "hard", "-n", 1)
-check(Path("class/hard-cards-1-4.svg").read_bytes(), A4)
-check(Path("class/hard-key-1.svg").read_bytes(), A4)
+run("pack", "sheets", "-l", "hard", "-n", 1)
+check(Path("sheets/hard-cards-1-4.svg").read_bytes(), A4)
+check(Path("sheets/hard-key-1.svg").read_bytes(), A4)
 check(run("card", "-l", "hard", "-n", 1), A6)

@@ -95,12 +95,12 @@ def read_answer(key):
 
 def read_pack(level, first, count):
     """Makes a pack, and yields each card's number, its quarter of a sheet, and its key."""
-    run("pack", "class", "-l", level, "-n", first, "-s", count // 4)
+    run("pack", "sheets", "-l", level, "-n", first, "-s", count // 4)
     for start in range(first, first + count, 4):
-        sheet = read_page(Path(f"class/{level}-cards-{start}-{start + 3}.svg").read_bytes())
+        sheet = read_page(Path(f"sheets/{level}-cards-{start}-{start + 3}.svg").read_bytes())
         for at, number in enumerate(range(start, start + 4)):
             quarter = [item for item in sheet if (item.y // 594, item.x // 420) == divmod(at, 2)]
-            yield number, quarter, read_page(Path(f"class/{level}-key-{number}.svg").read_bytes())
+            yield number, quarter, read_page(Path(f"sheets/{level}-key-{number}.svg").read_bytes())
 
 
 def pictures_in(path):
