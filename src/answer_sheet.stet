@@ -1,9 +1,8 @@
 // What a teacher marks a class set from: a line for each card, with its answer and its hint.
 import markup
 import ./drawing { Paper, group, label }
-import ./key_picture
+import ./hints { hint_order }
 import ./maker { Card }
-import ../hints
 
 const entries_per_page = 40
 
@@ -58,7 +57,7 @@ fn entry(card: Card) -> List<Html> {
   [
     label(name_column, middle + 5, 13, card.name().title()),
     drawing.bean_row(row_column + 14, middle, bean_pitch, card.puzzle.hidden),
-    label(hint_column, middle + 5, 14, hints.hint_order(card.puzzle)),
+    label(hint_column, middle + 5, 14, hint_order(card.puzzle)),
     rule(entry_height),
   ]
 }

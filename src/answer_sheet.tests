@@ -1,5 +1,6 @@
 import ./beans { Kind }
 import ./helpers { card_of }
+import ./key_picture
 
 test "there are 40 entries to a page, and each page names every kind" {
   (count, sizes) = each((1, [1, 0]), (40, [40, 0]), (41, [40, 1]), (80, [40, 40]))

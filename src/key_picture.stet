@@ -1,13 +1,12 @@
 // The teacher's key: the answer, and then a panel for what each clue rules out.
 import markup
 import ./beans { Row }
-import ./choices { answer_stays_open, open_after, pencil_route }
 import ./drawing { Mark, Paper, group, label }
+import ./hints { hint_order }
 import ./levels { Level }
 import ./maker { Card }
 import ./puzzles { Puzzle }
 import ./steps { Step, Verdict }
-import ../hints
 
 const margin = 30
 const padding = 14
@@ -48,7 +47,7 @@ fn heading(card: Card) -> List<Html> {
 }
 
 fn hint(puzzle: Puzzle) -> Text {
-  order = hints.hint_order(puzzle)
+  order = hint_order(puzzle)
   "Hint for a pupil who is stuck: cross out beans with one clue at a time, in the order {order}."
 }
 
