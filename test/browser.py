@@ -1,7 +1,5 @@
 """Opens the program's pages in Chromium."""
-import json
 import os
-import re
 import shutil
 import subprocess
 import sys
@@ -21,12 +19,3 @@ def browse(path, option):
     command = ["chromium", "--headless", "--no-sandbox", "--user-data-dir=profile", option]
     address = Path(path).resolve().as_uri()
     return subprocess.run([*command, address], capture_output=True, check=True, timeout=120).stdout
-
-
-def measure(html):
-    Path("measured.html").write_text(html, "utf-8")
-    return json.loads(re.search(rb"<body>(.*)</body>", browse("measured.html", "--dump-dom"))[1])
-
-
-def are_apart(a, b):
-    return a[2] <= b[0] or b[2] <= a[0] or a[3] <= b[1] or b[3] <= a[1]

@@ -1,34 +1,15 @@
 #!/usr/bin/env python3
-"""Prints class sets from Chromium, and measures answer sheets and head starts there."""
-import itertools
+"""Prints three class sets from Chromium, and counts their A4 pages.
+
+It also looks for overlaps on a full answer sheet with the longest numbers and hints, and on cards
+with head starts. Unlike fonts.py it uses whatever font there is, so it needs only Chromium.
+"""
 import re
 from pathlib import Path
 
-from browser import are_apart, browse, measure
-from pages import make_class, run, with_longest_hints
-
-# Replaces the page with the boxes around each picture's words and beans, in its own units. A bean's
-# box is its outline's, since a browser counts the stripes that are clipped off.
-MEASURE = """<script>
-for (const bean of document.querySelectorAll("svg > g use")) bean.setAttribute("href", "#outline");
-document.body.textContent = JSON.stringify([...document.querySelectorAll("svg")].map(svg => {
-  const page = svg.getBoundingClientRect(), scale = 840 / page.width;
-  return [...svg.querySelectorAll("text, svg > g use")].map(part => {
-    const box = part.getBoundingClientRect();
-    return [box.left - page.x, box.top - page.y, box.right - page.x, box.bottom - page.y]
-      .map(side => side * scale);
-  });
-}));
-</script>"""
-
-# Replaces the page with each card's words, shapes and panels, and the box around each.
-MEASURE_CARDS = """<script>
-document.body.textContent = JSON.stringify(
-  [...document.querySelectorAll("svg > g :is(text, use, rect)")].map(part => {
-    const box = part.getBoundingClientRect();
-    return [part.textContent, [box.left, box.top, box.right, box.bottom]];
-  }));
-</script>"""
+from browser import browse
+from overlaps import BEAN, faults_on, is_framed_by, measure
+from pages import make_class, pictures_in, run, with_longest_hints
 
 
 def check_printing(path, page_count):
@@ -39,28 +20,30 @@ def check_printing(path, page_count):
     assert in_mm == [(210, 297)] * page_count, (path, in_mm)
 
 
-def check_spacing(entry_count):
-    html = Path("set/answers.html").read_text("utf-8")
-    html, hint_count = with_longest_hints(html)
-    assert hint_count == entry_count
-    pages = measure(html + MEASURE)
-    assert sum(map(len, pages)) > 5 * entry_count
-
-    for boxes in pages:
-        # A printer can't reach the outer 5 mm.
-        for left, top, right, bottom in boxes:
-            assert 20 < left < right < 820 and 20 < top < bottom < 1168, (left, top, right, bottom)
-        for a, b in itertools.combinations(boxes, 2):
-            assert are_apart(a, b), (a, b)
+def measure_faultless(pictures):
+    pages = measure(pictures)
+    faults = [fault for page in pages for fault in faults_on(page)]
+    assert not faults, "\n".join(faults)
+    return pages
 
 
-def check_head_start_words(card_count):
-    """The new words overlap nothing, and nor does the line that moved up for them."""
-    parts = measure(Path("set/cards.html").read_text("utf-8") + MEASURE_CARDS)
-    lines = [part for part in parts if part[0].startswith(("One is crossed out", "Cross out"))]
-    assert len(lines) == 2 * card_count
-    for line, other in itertools.product(lines, parts):
-        assert line is other or are_apart(line[1], other[1]), (line, other)
+def check_answer_sheet(path, entry_count):
+    pictures, hint_counts = zip(*map(with_longest_hints, pictures_in(path)))
+    assert sum(hint_counts) == entry_count
+    parts = sum(measure_faultless(pictures), [])
+    assert sum(part.kind in ("text", BEAN) for part in parts) > 5 * entry_count
+
+
+def check_head_starts(path, card_count):
+    """Each card has two lines above its cups, and neither has strayed into a clue's panel."""
+    lines = [
+        line
+        for page in measure_faultless(pictures_in(path))
+        for line in page
+        if line.words.startswith(("Cross out", "One is crossed out"))
+        and not any(is_framed_by(line, other) for other in page[1:])  # The first is the paper.
+    ]
+    assert len(lines) == 2 * card_count, lines
 
 
 make_class("--easy", 60, "--medium", 60, "-n", 1)
@@ -70,8 +53,8 @@ check_printing("set/answers.html", 3)
 make_class("--easy", 20, "--medium", 18, "--hard", 3, "-n", 2**63 - 1000)
 check_printing("set/cards.html", 11)
 check_printing("set/answers.html", 2)
-check_spacing(41)
+check_answer_sheet("set/answers.html", 41)
 
 run("class", "set", "--easy", 2, "--medium", 2, "--hard", 2, "-n", 1, "--head-start")
 check_printing("set/cards.html", 2)
-check_head_start_words(6)
+check_head_starts("set/cards.html", 6)
