@@ -6,7 +6,7 @@ import time
 from pathlib import Path
 
 from pages import KINDS, beans, make_class, pictures_in, run
-from pages import read_answer, read_legend, read_page, read_places
+from pages import read_answer, read_hint, read_legend, read_page, read_places
 
 
 def read_entries(svg):
@@ -22,30 +22,29 @@ def read_entries(svg):
 
 
 def check(first, **counts):
-    listed = make_class("-n", first, *(f"--{level}={count}" for level, count in counts.items()))
-    assert [level for level, _, _ in listed] == [
+    options = ["-n", first, *(f"--{level}={count}" for level, count in counts.items())]
+    listed = make_class("set", *options)
+    assert [card.level for card in listed] == [
         level for level, count in counts.items() for _ in range(count)
     ]
-    assert len({row for _, _, row in listed}) == len(listed)
+    assert len({card.row for card in listed}) == len(listed)
     assert sorted(os.listdir("set")) == ["answers.html", "cards.html"]
 
     cards, entries = [], []
-    for level, number, row in listed:
+    for level, number, row, _ in listed:
         cards.append(read_page(run("card", "-l", level, "-n", number)))
         key = read_page(run("key", "-l", level, "-n", number))
         assert row == read_answer(key), f"{level} {number}"
-        [hint] = [item.words for item in key if item.words.startswith("Hint")]
-        order = re.fullmatch(r".* in the order (.*)\.", hint)[1]
-        entries.append((f"{level.title()} card {number}", row, order))
+        entries.append((f"{level.title()} card {number}", row, read_hint(key)))
 
-    assert list(read_places()) == cards + [[]] * (-len(cards) % 4)
+    assert read_places("set/cards.html") == cards + [[]] * (-len(cards) % 4)
     pages = [read_entries(svg) for svg in pictures_in("set/answers.html")]
     assert pages == [entries[at : at + 40] for at in range(0, len(entries), 40)]
 
 
 def seconds_for(*options):
     start = time.monotonic()
-    make_class(*options)
+    make_class("set", *options)
     return time.monotonic() - start
 
 

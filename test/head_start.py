@@ -3,9 +3,13 @@
 import re
 from pathlib import Path
 
-from pages import KINDS, LEVELS, read_clues, read_cups, read_page, read_places, run, solve
+from pages import KINDS, LEVELS, make_class, run, solve
+from pages import read_clues, read_cups, read_page, read_places
 
 WORDS = "One is crossed out for you."
+
+# The instruction above the cups moves up to make room for those words.
+USUAL_INSTRUCTION_Y, RAISED_INSTRUCTION_Y = 398, 389
 
 
 def beans_in_order(level):
@@ -26,13 +30,13 @@ def fair_head_starts(level, clues):
 
 
 def check_card(card, line, plain_line):
-    level, number = plain_line.split(":")[0].split()
+    level, number = plain_line.level, plain_line.number
     assert card == read_page(run("card", "-l", level, "-n", number, "--head-start")), line
 
     left = read_cups(card)
     crossed = [(cup, kind) for cup, kind in beans_in_order(level) if kind not in left[cup]]
     assert crossed == fair_head_starts(level, read_clues(card))[:1], line
-    assert line == plain_line + "".join(f" (cup {cup + 1} isn't {kind})" for cup, kind in crossed)
+    assert line == plain_line._replace(head_start=crossed[0] if crossed else None)
     assert [item.words for item in card].count(WORDS) == len(crossed), line
 
     # A bold cross on a faded bean shows in black and white, even if the bean is black.
@@ -44,14 +48,15 @@ def check_card(card, line, plain_line):
 
 def without_head_starts(html):
     html = re.sub(r'<g opacity="0.4">(<use [^>]*>\n)</g><use href="#cross" [^>]*>\n', r"\1", html)
-    return re.sub(rf'y="389"(.*\n)<text [^>]*>{WORDS}</text>\n', r'y="398"\1', html)
+    raised = rf'y="{RAISED_INSTRUCTION_Y}"(.*\n)<text [^>]*>{WORDS}</text>\n'
+    return re.sub(raised, rf'y="{USUAL_INSTRUCTION_Y}"\1', html)
 
 
 def check(first, **counts):
     options = ["-n", first, *(f"--{level}={count}" for level, count in counts.items())]
-    plain_lines = run("class", "plain", *options).decode().splitlines()
-    lines = run("class", "set", *options, "--head-start").decode().splitlines()
-    cards = [card for card in read_places() if card]
+    plain_lines = make_class("plain", *options)
+    lines = make_class("set", *options, "--head-start")
+    cards = [card for card in read_places("set/cards.html") if card]
     assert len(cards) == len(lines) == len(plain_lines) == sum(counts.values())
     for card, line, plain_line in zip(cards, lines, plain_lines):
         check_card(card, line, plain_line)

@@ -9,7 +9,7 @@ from pathlib import Path
 
 from browser import browse
 from overlaps import BEAN, faults_on, is_framed_by, measure
-from pages import make_class, pictures_in, run, with_longest_hints
+from pages import make_class, pictures_in, with_longest_hints
 
 
 def check_printing(path, page_count):
@@ -46,15 +46,15 @@ def check_head_starts(path, card_count):
     assert len(lines) == 2 * card_count, lines
 
 
-make_class("--easy", 60, "--medium", 60, "-n", 1)
+make_class("set", "--easy", 60, "--medium", 60, "-n", 1)
 check_printing("set/cards.html", 30)
 check_printing("set/answers.html", 3)
 
-make_class("--easy", 20, "--medium", 18, "--hard", 3, "-n", 2**63 - 1000)
+make_class("set", "--easy", 20, "--medium", 18, "--hard", 3, "-n", 2**63 - 1000)
 check_printing("set/cards.html", 11)
 check_printing("set/answers.html", 2)
 check_answer_sheet("set/answers.html", 41)
 
-run("class", "set", "--easy", 2, "--medium", 2, "--hard", 2, "-n", 1, "--head-start")
+make_class("set", "--easy", 2, "--medium", 2, "--hard", 2, "-n", 1, "--head-start")
 check_printing("set/cards.html", 2)
 check_head_starts("set/cards.html", 6)

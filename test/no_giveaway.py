@@ -34,7 +34,7 @@ def expect_alike(pictures):
 
 wrappers = []
 for level, (cups, kinds, _) in LEVELS.items():
-    pack = list(read_pack(level, 1, 32))
+    pack = list(read_pack("sheets", level, 1, 32))
     cards = [(number, read_clues(card)) for number, card, _ in pack]
 
     # Every kind is the answer for every cup, so even a giveaway of one bean would show.
@@ -52,7 +52,8 @@ for level, (cups, kinds, _) in LEVELS.items():
 
     # A class set's page has those same sheets, in a wrapper that never changes.
     clues = dict(cards)
-    chosen = [(number, clues[number]) for _, number, _ in make_class(f"--{level}", 20, "-n", 1)]
+    listed = make_class("set", f"--{level}", 20, "-n", 1)
+    chosen = [(card.number, clues[card.number]) for card in listed]
     wrapper = Path("set/cards.html").read_text("utf-8")
     for at, svg in enumerate(pictures_in("set/cards.html")):
         expect_alike([sheets[0], blanked(svg, chosen[4 * at : 4 * at + 4])])

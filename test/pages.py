@@ -11,7 +11,14 @@ SVG = "{http://www.w3.org/2000/svg}"
 KINDS = ["plain", "black", "striped", "spotted", "half", "starred"]
 LEVELS = {"easy": (3, 4, 3), "medium": (4, 4, 4), "hard": (4, 6, 5)}  # cups, kinds, clues
 
+CARD_WIDTH, CARD_HEIGHT = 420, 594  # A sheet is two cards wide and two high.
+
+# Above a key's panels, the beans on the left are the legend, and those on the right are the answer.
+KEY_PANELS_TOP = 124
+KEY_ANSWER_LEFT = 500
+
 Item = namedtuple("Item", "y x shape words opacity width", defaults=[0])
+Listed = namedtuple("Listed", "level number row head_start")  # A head start is (cup from 0, kind).
 
 
 def run(*arguments):
@@ -90,17 +97,31 @@ def read_clues(items):
 
 
 def read_answer(key):
-    return beans(item for item in key if item.y < 124 and item.x > 500)
+    return beans(item for item in key if item.y < KEY_PANELS_TOP and item.x > KEY_ANSWER_LEFT)
 
 
-def read_pack(level, first, count):
-    """Makes a pack, and yields each card's number, its quarter of a sheet, and its key."""
-    run("pack", "sheets", "-l", level, "-n", first, "-s", count // 4)
+def read_hint(key):
+    """Returns the order of the clues, as in "2, 1, 3, 2"."""
+    [hint] = [item.words for item in key if item.words.startswith("Hint")]
+    return re.fullmatch(r".* in the order ([1-9](, [1-9])*)\.", hint)[1]
+
+
+def read_sheet(svg):
+    """Returns what's in each of a sheet's four places, measured from that place's corner."""
+    places = [[], [], [], []]
+    for item in read_page(svg):
+        (down, y), (across, x) = divmod(item.y, CARD_HEIGHT), divmod(item.x, CARD_WIDTH)
+        places[2 * down + across].append(item._replace(y=y, x=x))
+    return places
+
+
+def read_pack(folder, level, first, count):
+    """Makes a pack, and yields each card's number, its place on a sheet, and its key."""
+    run("pack", folder, "-l", level, "-n", first, "-s", count // 4)
     for start in range(first, first + count, 4):
-        sheet = read_page(Path(f"sheets/{level}-cards-{start}-{start + 3}.svg").read_bytes())
-        for at, number in enumerate(range(start, start + 4)):
-            quarter = [item for item in sheet if (item.y // 594, item.x // 420) == divmod(at, 2)]
-            yield number, quarter, read_page(Path(f"sheets/{level}-key-{number}.svg").read_bytes())
+        sheet = Path(folder, f"{level}-cards-{start}-{start + 3}.svg").read_bytes()
+        for number, card in enumerate(read_sheet(sheet), start):
+            yield number, card, read_page(Path(folder, f"{level}-key-{number}.svg").read_bytes())
 
 
 def pictures_in(path):
@@ -111,20 +132,22 @@ def pictures_in(path):
     return pictures
 
 
-def read_places():
-    """Yields what's in each place on each sheet, measured from that place's corner."""
-    for svg in pictures_in("set/cards.html"):
-        sheet = read_page(svg)
-        for place in range(4):
-            inside = [item for item in sheet if (item.y // 594, item.x // 420) == divmod(place, 2)]
-            yield [item._replace(y=item.y % 594, x=item.x % 420) for item in inside]
+def read_places(path):
+    """Returns what's in each place on each sheet of a web page."""
+    return [place for svg in pictures_in(path) for place in read_sheet(svg)]
 
 
-def make_class(*options):
-    """Makes a class set in the folder set, and returns each level, number and row in its list."""
-    lines = run("class", "set", *options).decode().splitlines()
-    found = [re.fullmatch(r"(\w+) (\d+): (\w+(?: \w+)*)", line) for line in lines]
-    return [(line[1], int(line[2]), tuple(line[3].split())) for line in found]
+def read_list_line(line):
+    pattern = r"(\w+) ([1-9]\d*): (\w+(?: \w+)*)(?: \(cup ([1-9]) isn't (\w+)\))?"
+    level, number, row, cup, kind = re.fullmatch(pattern, line).groups()
+    return Listed(level, int(number), tuple(row.split()), (int(cup) - 1, kind) if cup else None)
+
+
+def make_class(folder, *options):
+    """Makes a class set, and returns its list."""
+    listed = [read_list_line(line) for line in run("class", folder, *options).decode().splitlines()]
+    assert "--head-start" in options or not any(card.head_start for card in listed)
+    return listed
 
 
 def with_longest_hints(page):

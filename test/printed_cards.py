@@ -24,7 +24,7 @@ PRINTED = [  # level, first number, count, digest
 
 
 def digest(level, first, count):
-    pack = read_pack(level, first, count)
+    pack = read_pack("sheets", level, first, count)
     cards = [(number, read_clues(card), read_answer(key)) for number, card, key in pack]
     assert len(cards) == count and all(clues and answer for _, clues, answer in cards)
     return hashlib.sha256(repr(cards).encode()).hexdigest()[:16]

@@ -4,7 +4,7 @@ import itertools
 import re
 
 from pages import KINDS, LEVELS, beans, run, score, solve
-from pages import read_answer, read_clues, read_cups, read_legend, read_pack, read_page
+from pages import read_answer, read_clues, read_cups, read_hint, read_legend, read_pack, read_page
 
 # A pupil who is told other rules won't find the key's answer.
 INSTRUCTIONS = [
@@ -127,11 +127,9 @@ def check_panel(items, top, clue, before, after):
 
 def follow_hint(level, items, clues):
     """Crosses out beans as the printed hint says, and returns the kinds left in each cup."""
-    [hint] = [item.words for item in items if item.words.startswith("Hint")]
-    order = re.fullmatch(r".* in the order ([1-9](, [1-9])*)\.", hint)[1]
     cups, kinds, _ = LEVELS[level]
     left = [set(KINDS[:kinds])] * cups
-    for number in order.split(", "):
+    for number in read_hint(items).split(", "):
         guess, marks = clues[int(number) - 1]
         fewer = kinds_by_cup(row for row in itertools.product(*left) if score(guess, row) == marks)
         assert fewer != left, f"clue {number} crosses nothing out in: {hint}"
@@ -160,6 +158,6 @@ for level in LEVELS:
         clues = check_card(level, number, read_page(run("card", "-l", level, "-n", number)))
         check_key(level, number, read_page(run("key", "-l", level, "-n", number)), clues)
 
-    for number, card, key in read_pack(level, 101, 40):
+    for number, card, key in read_pack("sheets", level, 101, 40):
         print(level, number)
         check_key(level, number, key, check_card(level, number, card))
