@@ -1,53 +1,97 @@
 # Beans Under the Cups
 
-Makes five-minute logic cards as SVG. A card hides a row of patterned beans and shows a few wrong
-guesses, each marked with how many beans are in the right place, and how many are right but
-misplaced. The pupil crosses out beans in the cups until one row is left. The teacher's key shows
-the answer, and which beans and rows can be ruled out after each clue. Both work in black and white.
+This program makes five-minute logic cards for pupils who finish early. A card hides a row of
+patterned beans under cups, and shows a few wrong guesses. Each guess is marked with how many beans
+are in the right place, and how many are right but misplaced. The pupil crosses out beans in the
+cups until one row is left. The teacher gets the answers and a hint for each card, and everything
+can be printed in black and white.
 
-## Running it
+## Making a class set
 
-Build it with `stet build`, which writes tmp/main. Then:
+The cards in a class set all hide different rows, so no pupil can copy another's answer. These
+commands build the program, make a set of eight cards, and keep a list of them in tmp/used.txt.
 
-    tmp/main class tmp/week1 --easy 20 --medium 8 --hard 4 > tmp/used.txt
-    tmp/main class tmp/week2 --easy 20 --medium 12 --used tmp/used.txt >> tmp/used.txt
-    tmp/main class tmp/first --easy 12 --head-start
-    tmp/main pack tmp/class --level easy --sheets 3
-    tmp/main card --level hard --number 7 --out tmp/card.svg
-    tmp/main key --level hard --number 7 > tmp/key.svg
+    stet build
+    tmp/main class tmp/week1 --easy 4 --medium 3 --hard 1 --number 1 >> tmp/used.txt
+    cat tmp/used.txt
 
-`class` makes 1 to 120 cards that all hide different rows. It saves `cards.html`, with four cards to
-an A4 page, and `answers.html`, with 40 answers and hints to a page. Then it lists the cards, as in
-`easy 1: striped spotted black`. `--used` names a file of such lines, or of just `hard 24`, and the
-new set avoids those cards' rows too. Repeat `--used` to name more files, and all of them count. If
-a level has too few rows left, it says how many. If a save fails, no list is printed, and the folder
-has either its old set or no `cards.html`.
+The list gives each card's level, number and answer.
 
-A used file may also name a card as it's printed, as in `Easy card 5`, in any capitals. What follows
-a colon is a note, and is ignored unless it names another card. Then the set is refused, since two
-lines may have run together. So a note can't have a level followed by a number: "too hard 4 me" is
-refused too.
+    easy 1: striped spotted black
+    easy 2: plain black spotted
+    easy 3: striped spotted plain
+    easy 4: black plain plain
+    medium 1: black plain black black
+    medium 2: striped plain striped spotted
+    medium 3: striped striped plain spotted
+    hard 1: striped spotted plain starred
 
-**Add to the used file with `>>`.** With `>` in its place, the shell empties the file before it's
-read, so the record is lost and old cards come again. **Runs at the same time mustn't share a used
-file or a folder,** or they may give out the same cards, or mix one set's cards with another's
-answers.
+Open the two files in tmp/week1 in a browser, and print them on A4 paper.
+- `cards.html` is for the pupils. It has four cards to a page, with lines to cut along.
+- `answers.html` is for you. It has each card's answer and hint, 40 to a page.
 
-`--head-start`, for `class` or `card`, crosses out one wrong bean in each card's cups, to show a new
-pupil how. The list names it, as in `easy 1: striped spotted black (cup 1 isn't plain)`. It's the
-first wrong bean that leaves every clue needed: cups from the left, and kinds in the legend's order.
-A rare card has no such bean, and is printed without a head start. Easy 10785 is one, and there are
-eight among the first 99,999 easy cards.
-
-`pack` saves A4 sheets of four cards to cut apart, and a key for each card. Its cards may repeat a
-row. Open either command's files in a browser to print them. Without `--number`, `class`, `card`
-and `pack` pick one at random. Each card shows its level and number, which are all that `key` needs.
+A set can have from 1 to 120 cards. Each level counts up from `--number`, or from a random number if
+you leave that out. These are the three levels.
 
 | Level | Cups | Kinds of bean | Clues | Rows to hide |
 |-|-|-|-|-|
 | easy | 3 | 4 | 3 | 60 |
-| medium (the default) | 4 | 4 | 4 | 252 |
+| medium | 4 | 4 | 4 | 252 |
 | hard | 4 | 6 | 5 | 1,290, which include medium's |
+
+## Making the next week's set
+
+Name the list with `--used`, and the new set avoids those cards' rows too. This adds the new cards
+to the same list, ready for the week after.
+
+    tmp/main class tmp/week2 --easy 2 --medium 2 --number 1 --used tmp/used.txt >> tmp/used.txt
+
+The list now ends with four more lines.
+
+    easy 5: black plain striped
+    easy 6: spotted plain black
+    medium 4: black spotted spotted spotted
+    medium 5: black plain spotted striped
+
+**Add to the used file with `>>`.** With `>` in its place, the shell empties the file before it's
+read, so the record is lost and old cards come again.
+
+**Runs at the same time mustn't share a used file or a folder,** or they may give out the same
+cards, or mix one set's cards with another's answers.
+
+If a level has too few rows left, the program refuses the set and says how many there are. If a save
+fails, no list is printed, and the folder has either its old set or no `cards.html`.
+
+You can repeat `--used` to name more files, and all of them count. You can also write lines by hand,
+such as `hard 24` or `Easy card 5`, in any capitals. What follows a colon is a note, and is ignored
+unless it names another card. Then the set is refused, since two lines may have run together. So the
+note "too hard 4 me" is refused on any line but hard 4's own.
+
+## Head starts, single cards and packs
+
+The option `--head-start`, for `class` or `card`, crosses out one wrong bean on each card, to show a
+new pupil how.
+
+    tmp/main class tmp/first --easy 12 --number 1 --head-start
+
+The list names that bean, as in `easy 1: striped spotted black (cup 1 isn't plain)`. It's the first
+wrong bean that leaves every clue needed, taking the cups from the left and the kinds in the
+legend's order. A rare card has no such bean, and is printed without a head start. Easy 10785 is
+one, and there are eight among the first 99,999 easy cards.
+
+The command `card` draws one card as SVG. The command `key` draws its key, which shows the answer,
+and which beans and rows can be ruled out after each clue. A key needs only the level and number
+that are printed on its card. Both commands print the SVG, or save it in the file after `--out`.
+
+    tmp/main card --level hard --number 7 --out tmp/card.svg
+    tmp/main key --level hard --number 7 --out tmp/key.svg
+
+The command `pack` saves A4 sheets of four cards, and a key for each card, to print from a browser.
+Unlike a class set, a pack may have two cards that hide the same row.
+
+    tmp/main pack tmp/sheets --level easy --sheets 3
+
+Unless you say otherwise, `card` and `pack` make medium cards and pick a number at random.
 
 ## How guesses are chosen
 
@@ -62,7 +106,7 @@ These are measured without any head start, which doesn't change the guesses.
 
 ## What's proved, and what's tested
 
-**Proved,** of what's worked out before anything is drawn or printed:
+**These rules are proved** of what the program works out, before anything is drawn or printed.
 - A score is true, and counts no bean twice, however kinds repeat.
 - A card has the level and number that were asked for, and that level's count of clues. Each clue
   rules out at least half of the rows that are left. The hidden row isn't all of one kind.
@@ -82,8 +126,8 @@ These are measured without any head start, which doesn't change the guesses.
   the first such bean in the cups, and there's none only if no bean would do. It's only tested that
   the card and the list show that bean, and that the card keeps its clues and answer.
 
-**Checked on every card as it's made.** The search tries other guesses until these hold, and its
-checks are proved to catch any card that breaks one:
+**These rules are checked on every card as it's made.** The search tries other guesses until they
+hold, and its checks are proved to catch any card that breaks one.
 - Exactly one row fits all the clues, and it's the hidden row.
 - Dropping any clue lets another row fit.
 - Each guess has a bean for every cup, and only the level's kinds.
@@ -95,31 +139,17 @@ checks are proved to catch any card that breaks one:
 bean crossed out, a clue may rule out under half of the rows or over nine in ten, and a step of the
 hint may cross out nothing.
 
-**Only tested:** that the search finds a card, that the levels have the sizes in the table, that each
-clue adds a cross to the key, the commands and saving, and the wording and drawing. Used files are
-tested with generated names, spellings and line ends. Saving a class set is tested on a simulated
-disk, with a failure, a kill and a power cut at each step. Eight scripts, which need Python 3, read
-the finished pictures:
-- test/read_back.py solves 183 cards afresh. It checks each key's answer, counts, crosses, sentences,
-  rows, bars and legend, and follows its printed hint to the answer. It also reads each card's
-  instructions, and the numbers on its clues and columns.
-- test/no_giveaway.py checks that a card doesn't show its answer. Apart from their numbers, guesses
-  and scores, 32 cards of each level are the same byte for byte, and so are their sheets,
-  whether in a pack or in `cards.html`.
-- test/printed_cards.py checks that 1,980 cards, 360 of them hard, still have the clues and answers
-  that they were first printed with.
-- test/on_paper.py checks the paper sizes, and that each kind of bean keeps its pattern.
-- test/class_set.py compares the list, cards and answer sheet of three class sets, one of 120 cards,
-  with what `card` and `key` give. It also times a file of 2,000 used cards.
-- test/head_start.py solves 126 cards with head starts afresh, and compares each cross with the list
-  and with what `card` gives. Apart from the crosses and the words above the cups, the set's files
-  are byte for byte those made without the option.
-- test/in_browser.py prints three class sets from Chromium, and counts their A4 pages. It checks
-  that no words or beans overlap on an answer sheet with the longest numbers and hints, and that a
-  head start's words overlap nothing. It's skipped if Chromium isn't installed.
-- test/fonts.py measures cards, sheets, keys and answer sheets of each level in Chromium, with the
-  longest numbers and hints. Words have to overlap nothing, stay 2 mm from others on their line, and
-  stay 5 mm from the edges and cutting lines. It's skipped without Chromium or either font.
+**The rest is only tested.** That includes the commands, saving, the wording and the drawing. It also
+includes that the search finds a card, that the levels have the sizes in the table, and that each
+clue adds a cross to the key.
+- The tests in src/ try generated used files, and save a class set on a simulated disk, with a
+  failure, a kill and a power cut at each step.
+- The scripts in test/ solve the finished pictures afresh. They also check that no card shows its
+  answer, that printed cards haven't changed, and that pages fit the paper with no overlaps. Each
+  script says at its top what it checks. They need Python 3, and those that measure pages are
+  skipped without Chromium or the fonts that they name.
+
+To check all of this, run `stet prove --thorough` and then `stet test --thorough --scripts`.
 
 The fonts that were tried are Liberation Sans and DejaVu Sans. The pictures ask first for Arial or
 Helvetica, whose widths Liberation Sans copies, but those haven't been tried, and nor has any other

@@ -1,5 +1,8 @@
 #!/usr/bin/env python3
-"""Reads class sets back, and compares each card and answer with what `card` and `key` give."""
+"""Compares class sets' lists, cards and answer sheets with what `card` and `key` give.
+
+It also times a file of 2,000 used cards.
+"""
 import os
 import re
 import time

@@ -1,5 +1,9 @@
 #!/usr/bin/env python3
-"""Reads the crosses on class sets with head starts, and solves each card afresh beside its cross."""
+"""Reads the crosses on class sets with head starts, and solves each card afresh beside its cross.
+
+Each cross has to agree with the list and with what `card` gives. Apart from the crosses and the
+words above the cups, a set's files have to be byte for byte those made without the option.
+"""
 import re
 from pathlib import Path
 

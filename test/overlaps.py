@@ -33,7 +33,7 @@ Part = namedtuple("Part", "kind words box")  # A box is (left, top, right, botto
 
 
 def measure(pictures, font=None):
-    """Returns each picture's parts. Without a font, Chromium picks one as it would for a teacher."""
+    """Returns each picture's parts. Without a font, Chromium picks one for itself."""
     family = f'font-family: "{font}"' if font else ""
     head = f'<meta charset="utf-8"><style>svg {{ display: block; {family} }}</style>'
     Path("measured.html").write_text(f'{head}<body>{"".join(pictures)}{MEASURE}', "utf-8")

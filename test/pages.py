@@ -145,7 +145,8 @@ def read_list_line(line):
 
 def make_class(folder, *options):
     """Makes a class set, and returns its list."""
-    listed = [read_list_line(line) for line in run("class", folder, *options).decode().splitlines()]
+    lines = run("class", folder, *options).decode().splitlines()
+    listed = [read_list_line(line) for line in lines]
     assert "--head-start" in options or not any(card.head_start for card in listed)
     return listed
 

@@ -1,5 +1,9 @@
 #!/usr/bin/env python3
-"""Reads the built program's cards and keys, and solves them afresh."""
+"""Reads the built program's cards and keys, and solves them afresh.
+
+On each card it checks the instructions, and the numbers on the clues and columns. On each key it
+checks the answer, counts, crosses, sentences, rows, bars and legend, and follows the printed hint.
+"""
 import itertools
 import re
 
