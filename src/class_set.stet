@@ -36,7 +36,12 @@ pub fn make(counts: Counts, first: Number, used: [CardName]) -> List<Card> {
     }
   }
 
-  choose(counts, first, used).map(maker.make)
+  chosen = choose(counts, first, used)
+  cards = chosen.map(maker.make)
+
+  // This carries what `choose` claims of the names over to the cards.
+  prove every at, card in cards { card.puzzle.hidden == hidden_row(chosen[at]) }
+  cards
 }
 
 fn choose(counts: Counts, first: Number, used: [CardName]) -> List<CardName> {
