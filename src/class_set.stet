@@ -54,6 +54,7 @@ fn choose(counts: Counts, first: Number, used: [CardName]) -> List<CardName> {
 
   var taken = Set.of(used.map(hidden_row)), chosen = List<CardName>()
   for done, level in Level.all {
+    // What each level leaves for the next.
     invariant chosen.size == Level.all[..done].sum(each => counts.at(each))
     invariant every at, name in chosen { name.level == counts.level_at(at) }
     invariant every row: Row { taken.has(row) == (hides(used, row) or hides(chosen, row)) }
